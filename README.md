@@ -1,0 +1,3 @@
+# recut
+
+Compares an animated episode's latest edit with the frames that each department has finished.
