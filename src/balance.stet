@@ -1,0 +1,86 @@
+// Squares the frames that one shot needs with one department's work on it.
+import ./episode { Work }
+import ./frames { FrameSet }
+
+// The frames of a shot that have to be finished, and those that are worth having.
+pub data Demand { needed: FrameSet, kept: FrameSet }
+
+// Some of the frames of a tracker row, which may be none.
+pub data Job { work: Work, frames: FrameSet }
+
+pub data Balance {
+  finished: FrameSet,    // needed, and finished
+  scheduled: List<Job>,  // owed, and in an unfinished row
+  new_work: FrameSet,    // owed, and in no row
+}
+
+pub spec fn times_listed(jobs: [Job], frame: Int) -> Int {
+  jobs.count(job => job.frames.has(frame))
+}
+
+pub spec fn Balance.times_owed(self, frame: Int) -> Int {
+  times_listed(@scheduled, frame) + if @new_work.has(frame) { 1 } else { 0 }
+}
+
+pub spec fn is_tracked(rows: [Work], frame: Int) -> Bool {
+  any row in rows { row.piece.span.first <= frame <= row.piece.span.last }
+}
+
+pub spec fn is_finished(rows: [Work], frame: Int) -> Bool {
+  any row in rows {
+    row.status is :finished and row.piece.span.first <= frame <= row.piece.span.last
+  }
+}
+
+fn frames_of(rows: [Work]) -> FrameSet {
+  claim every frame: Int { result.has(frame) == is_tracked(rows, frame) }
+
+  FrameSet.of(rows.map(row => row.piece.span))
+}
+
+// Gives each of `frames` to the first row that has it, and returns a job for each row.
+fn share_out(frames: FrameSet, rows: [Work]) -> List<Job> {
+  claim every frame: Int {
+    times_listed(result, frame) == if frames.has(frame) and is_tracked(rows, frame) { 1 } else { 0 }
+  }
+
+  var jobs = List<Job>(), seen = FrameSet.of([])
+  for at, row in rows {
+    invariant every frame: Int { seen.has(frame) == is_tracked(rows[..at], frame) }
+    invariant every frame: Int {
+      times_listed(jobs, frame) == if frames.has(frame) and seen.has(frame) { 1 } else { 0 }
+    }
+
+    jobs.push(Job { work: row, frames: seen.gaps_in(row.piece.span).within(frames) })
+    seen.add(row.piece.span)
+  }
+
+  jobs
+}
+
+// `rows` are one department's rows for the shot, in the tracker's order.
+pub fn square(demand: Demand, rows: [Work]) -> Balance {
+  claim every frame: Int {
+    result.finished.has(frame) == (demand.needed.has(frame) and is_finished(rows, frame))
+  }
+
+  claim every frame: Int {
+    result.times_owed(frame)
+      == if demand.needed.has(frame) and not is_finished(rows, frame) { 1 } else { 0 }
+  }
+
+  claim every frame: Int {
+    result.new_work.has(frame) == (demand.needed.has(frame) and not is_tracked(rows, frame))
+  }
+
+  done = frames_of(rows.filter(row => row.status is :finished))
+
+  // Where rows overlap, work that has begun goes on rather than work that's only planned.
+  unfinished =
+    rows.filter(row => row.status is :ongoing) + rows.filter(row => row.status is :planned)
+  Balance {
+    finished: demand.needed.within(done),
+    scheduled: share_out(demand.needed.without(done), unfinished),
+    new_work: demand.needed.without(frames_of(rows)),
+  }
+}
