@@ -12,6 +12,10 @@ pub data Balance {
   finished: FrameSet,    // needed, and finished
   scheduled: List<Job>,  // owed, and in an unfinished row
   new_work: FrameSet,    // owed, and in no row
+  wasted: List<Job>,     // finished, and not kept
+  dropped: List<Job>,    // unfinished, and not kept
+  redone: List<Job>,     // unfinished and kept, but another row has finished them
+  doubled: List<Job>,    // unfinished and kept, but another unfinished row goes on with them
 }
 
 pub spec fn times_listed(jobs: [Job], frame: Int) -> Int {
@@ -36,6 +40,30 @@ fn frames_of(rows: [Work]) -> FrameSet {
   claim every frame: Int { result.has(frame) == is_tracked(rows, frame) }
 
   FrameSet.of(rows.map(row => row.piece.span))
+}
+
+// Returns each row's part of `frames`, whether or not other rows have the same ones.
+fn parts_of(frames: FrameSet, rows: [Work]) -> List<Job> {
+  claim every job in result { rows.has(job.work) }
+  claim every row in rows {
+    any job in result { job.work == row }
+  }
+
+  claim every job in result {
+    every frame: Int {
+      job.frames.has(frame) == (frames.has(frame) and job.work.piece.span.has(frame))
+    }
+  }
+
+  rows.map(row => Job { work: row, frames: FrameSet.of([row.piece.span]).within(frames) })
+}
+
+// Returns the part of `frames` that each row loses to an earlier one when they're shared out.
+fn lost_parts(frames: FrameSet, rows: [Work]) -> List<Job> {
+  share_out(frames, rows).map(job => {
+    lost = job.frames.gaps_in(job.work.piece.span).within(frames)
+    Job { work: job.work, frames: lost }
+  })
 }
 
 // Gives each of `frames` to the first row that has it, and returns a job for each row.
@@ -73,7 +101,25 @@ pub fn square(demand: Demand, rows: [Work]) -> Balance {
     result.new_work.has(frame) == (demand.needed.has(frame) and not is_tracked(rows, frame))
   }
 
-  done = frames_of(rows.filter(row => row.status is :finished))
+  claim every frame: Int {
+    times_listed(result.wasted, frame)
+      == if is_finished(rows, frame) and not demand.kept.has(frame) { 1 } else { 0 }
+  }
+
+  // Each unfinished row is told to drop all of its frames that aren't kept, and no others.
+  claim every row in rows {
+    row.status is :finished or any job in result.dropped { job.work == row }
+  }
+
+  claim every job in result.dropped {
+    every frame: Int {
+      job.frames.has(frame) == (job.work.piece.span.has(frame) and not demand.kept.has(frame))
+    }
+  }
+
+  finished = rows.filter(row => row.status is :finished)
+  done = frames_of(finished)
+  tracked = frames_of(rows)
 
   // Where rows overlap, work that has begun goes on rather than work that's only planned.
   unfinished =
@@ -81,6 +127,10 @@ pub fn square(demand: Demand, rows: [Work]) -> Balance {
   Balance {
     finished: demand.needed.within(done),
     scheduled: share_out(demand.needed.without(done), unfinished),
-    new_work: demand.needed.without(frames_of(rows)),
+    new_work: demand.needed.without(tracked),
+    wasted: share_out(done.without(demand.kept), finished),
+    dropped: parts_of(tracked.without(demand.kept), unfinished),
+    redone: parts_of(demand.kept.within(done), unfinished),
+    doubled: lost_parts(demand.kept.without(done), unfinished),
   }
 }

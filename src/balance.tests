@@ -30,3 +30,17 @@ test "a frame in several rows stays with the first that has begun" {
   expect described(square(shown, rows).scheduled)
     == ["Bo 20-30", "Cy 31-35", "Ana 10-19", "Ana 36-50"]
 }
+
+test "finished frames beyond the spare ones are wasted, once" {
+  balance = square(shown, [row("Ana", :finished, 1, 60), row("Bo", :finished, 55, 70)])
+  expect described(balance.wasted) == ["Ana 1-7", "Ana 53-60", "Bo 61-70"]
+}
+
+test "unfinished work stops where it's cut, finished already, or in another row" {
+  rows = [row("Ana", :finished, 8, 20), row("Bo", :ongoing, 1, 40), row("Cy", :ongoing, 31, 60)]
+  balance = square(shown, rows)
+  expect described(balance.dropped) == ["Bo 1-7", "Cy 53-60"]
+  expect described(balance.redone) == ["Bo 8-20"]
+  expect described(balance.doubled) == ["Cy 31-40"]
+  expect described(balance.scheduled) == ["Bo 21-40", "Cy 41-50"]
+}
