@@ -1,0 +1,99 @@
+// Reads a CSV file as an English or a French spreadsheet saves it.
+import csv
+import text_search
+import unicode
+
+pub data Problem { line: Int, message: Text }
+
+// A column's heading is its name or one of these, in any case and with or without accents.
+pub table Column | other_headings: Str {
+  shot           | "plan"
+  first          | "first frame,debut,premiere image"
+  last           | "last frame,fin,derniere image"
+  department     | "departement,etape"
+  artist         | "artiste"
+  status         | "statut,etat"
+}
+
+pub type Row { pub readonly line: Int, cells: Map<Column, Text> }
+
+pub fn Row.text(self, column: Column) -> Text {
+  @cells.get(column) else panic("a column is only read if it was asked for")
+}
+
+pub fn Row.problem(self, message: Str) -> Problem { Problem { line: @line, message } }
+
+pub fn Row.name(self, column: Column) -> Text {
+  name = @text(column)
+  if name.is_empty() { fail @problem("{column.name} is blank") }
+  name
+}
+
+// Numbers are held to 32 bits, so that adding up offsets and lengths can't overflow.
+pub fn Row.number(self, column: Column) -> Int {
+  text = @name(column)
+  number = text.to_int() else fail @problem("{column.name} isn't a whole number: {text}")
+  if i32.of(number) is none { fail @problem("{column.name} is out of range: {text}") }
+  number
+}
+
+// Whether `text` is one of the comma-separated `words`, whatever its case and accents.
+pub fn is_one_of(text: Str, words: Str) -> Bool {
+  folded = text_search.fold(text)
+  words.split(',').any(word => word == folded)
+}
+
+// The characters for bytes 0x80 to 0x9F, where Windows-1252 differs from Latin-1.
+const windows_characters: List<Char> = "€�‚ƒ„…†‡ˆ‰Š‹Œ�Ž��‘’“”•–—˜™š›œ�žŸ".char_list()
+
+// Excel's plain CSV is in Windows-1252 on a French computer.
+fn decode(bytes: [u8]) -> Text {
+  if bytes.has(0) {
+    fail Problem { line: 1, message: "this isn't CSV text: save it as CSV UTF-8" }
+  }
+
+  if bytes.utf8() is some(text) { return text }
+  var text = ""
+  for byte in bytes {
+    text.push_char(if byte is 0x80..=0x9F { windows_characters[byte - 0x80] } else { Char(byte) })
+  }
+
+  text
+}
+
+fn find_column(headings: [Text], column: Column, line: Int) -> Int {
+  words = "{column.name},{column.other_headings}"
+  at = headings.find_where(heading => is_one_of(heading, words))
+    else fail Problem { line, message: "there's no column named {column.name}" }
+  if headings[at + 1..].any(heading => is_one_of(heading, words)) {
+    fail Problem { line, message: "more than one column means {column.name}" }
+  }
+
+  at
+}
+
+// Returns each row that isn't blank, with its line number.
+fn filled_rows(text: Str) -> List<(Int, List<Text>)> {
+  var rows = List<(Int, List<Text>)>(), reader = csv.reader(text, csv.guess_separator(text))
+  while (reader.next() catch e { fail Problem { line: e.line, message: "{e.kind.message()}" } }) {
+    cells: List<Text> = reader.row.map(cell => copy unicode.trim(cell))
+    if cells.any(cell => not cell.is_empty()) { rows.push((reader.line, cells)) }
+  }
+
+  rows
+}
+
+// Returns the rows below the headings. Each of `columns` has to be there, and others are ignored.
+pub fn parse(bytes: [u8], columns: [Column]) -> List<Row> {
+  rows = filled_rows(decode(bytes))
+  (heading_line, headings) = rows.first()
+    else fail Problem { line: 1, message: "the file is empty" }
+  places = columns.map(column => (column, find_column(headings, column, heading_line)))
+  rows[1..].map(((line, cells)) => {
+    if cells.size != headings.size {
+      fail Problem { line, message: "expected {headings.size} cells, but found {cells.size}" }
+    }
+
+    Row { line, cells: Map.of(places, ((column, at)) => (column, cells[at])) }
+  })
+}

@@ -1,0 +1,33 @@
+fn cells_of(bytes: [u8]) -> List<Text> {
+  parse(bytes, [:shot, :first]).map(row => "{row.line}: {row.text(:shot)} {row.number(:first)}")
+}
+
+fn problem_in(bytes: [u8]) -> Text {
+  _ = cells_of(bytes) catch e { return "{e.line}: {e.message}" }
+  "none"
+}
+
+test "columns are found by their headings, and blank rows are passed over" {
+  expect cells_of("note,First frame,SHOT\n\"a, b\",1001, sh010 \n\n,,\n,-3,sh020\n")
+    == ["2: sh010 1001", "5: sh020 -3"]
+  expect cells_of("shot{each(",", ";", "\t")}first\n").is_empty()
+}
+
+test "a French spreadsheet's file is read in either encoding" {
+  expect cells_of("\u{feff}Plan;Début\r\ncœur, été;12\r\n") == ["2: cœur, été 12"]
+  windows = concat(["Plan;D", [0xE9], "but\r\nc", [0x9C], "ur", [0xA0], ";12\r\n"])
+  expect cells_of(windows) == ["2: cœur 12"]
+  expect windows_characters.size == 32
+}
+
+test "what can't be understood is refused, with its line" {
+  expect problem_in("") == "1: the file is empty"
+  expect problem_in([0xFF, 0xFE, 's', 0]) == "1: this isn't CSV text: save it as CSV UTF-8"
+  expect problem_in("shot,in\n") == "1: there's no column named first"
+  expect problem_in("shot,plan,first\n") == "1: more than one column means shot"
+  expect problem_in("shot,first\na,1\nb,1,2\n") == "3: expected 2 cells, but found 3"
+  expect problem_in("shot,first\na,1\n\"b,1\n") == "3: a quote isn't closed"
+  expect problem_in("shot,first\na,\n") == "2: first is blank"
+  expect problem_in("shot,first\na,1.5\n") == "2: first isn't a whole number: 1.5"
+  expect problem_in("shot,first\na,2147483648\n") == "2: first is out of range: 2147483648"
+}
