@@ -38,7 +38,7 @@ pub fn Row.number(self, column: Column) -> Int {
 }
 
 // Whether `text` is one of the comma-separated `words`, whatever its case and accents.
-pub fn is_one_of(text: Str, words: Str) -> Bool {
+fn is_one_of(text: Str, words: Str) -> Bool {
   folded = text_search.fold(text)
   words.split(',').any(word => word == folded)
 }

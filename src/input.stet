@@ -1,0 +1,67 @@
+// Turns the edit and the tracker into pieces and work.
+import text_search
+import unicode
+import ./episode { Department, Piece, Status, Work }
+import ./frames { Span }
+import ./sheet { Problem, Row }
+
+// Names that differ only in case are one name, which is spelled as it was first seen.
+pub type Spellings { by_key: Map<Text, Text> }
+
+pub fn Spellings.new() -> Spellings { Spellings { by_key: Map() } }
+
+fn Spellings.settle(edit self, name: Str) -> Text {
+  @by_key.get_or_insert(unicode.name_key(name), name)
+}
+
+table department_named(word: Str) -> Department? {
+  "layout" or "lay"     => :layout
+  "animation" or "anim" => :animation
+  "color" or "colour" or "couleur" or "colorisation" => :color
+  else                  => none
+}
+
+table status_named(word: Str) -> Status? {
+  "finished" or "done" or "termine" or "fini" or "valide" => :finished
+  "ongoing" or "wip" or "en cours" => :ongoing
+  "planned" or "todo" or "a faire" => :planned
+  else                             => none
+}
+
+fn piece_in(row: Row, edit shots: Spellings) -> Piece {
+  shot = shots.settle(row.name(:shot))
+  first = row.number(:first)
+  last = row.number(:last)
+  if first > last {
+    fail row.problem("the first frame, {first}, is after the last, {last}")
+  }
+
+  Piece { shot, span: Span { first, last } }
+}
+
+pub fn parse_edit(bytes: [u8], edit shots: Spellings) -> List<Piece> {
+  rows = sheet.parse(bytes, [:shot, :first, :last])
+
+  // This is far likelier to be a failed export than an episode with every shot canceled.
+  if rows.is_empty() {
+    fail Problem { line: 1, message: "the edit lists no pieces" }
+  }
+
+  rows.map(row => piece_in(row, edit shots))
+}
+
+pub fn parse_tracker(bytes: [u8], edit shots: Spellings) -> List<Work> {
+  var artists = Spellings()
+  sheet.parse(bytes, [:shot, :department, :artist, :first, :last, :status]).map(row => {
+    department = department_named(text_search.fold(row.name(:department)))
+      else fail row.problem("department isn't layout, animation or color: {row.text(:department)}")
+    status = status_named(text_search.fold(row.name(:status)))
+      else fail row.problem("status isn't finished, ongoing or planned: {row.text(:status)}")
+    Work {
+      piece: piece_in(row, edit shots),
+      department,
+      artist: artists.settle(row.text(:artist)),
+      status,
+    }
+  })
+}
