@@ -1,0 +1,52 @@
+// Suggests who should draw new frames.
+import ./episode { Work }
+import ./frames { FrameSet, Span }
+
+// How new frames lie beside those that the department already has in the tracker.
+pub table Placement | text: Str {
+  not_started       | "not started"
+  head              | "extend the head"
+  tail              | "extend the tail"
+  gap               | "fill a gap"
+  apart             | "separate piece"
+}
+
+// The artist is empty if the tracker names nobody for the shot in this department.
+pub data Assignment { span: Span, artist: Text, placement: Placement }
+
+table placement_of(has_rows: Bool, follows_work: Bool, precedes_work: Bool) -> Placement {
+  false | _     | _     => :not_started
+  true  | true  | true  => :gap
+  true  | true  | false => :tail
+  true  | false | true  => :head
+  true  | false | false => :apart
+}
+
+// Gives each span of `new_work` to the artist of the nearest row, or of the one before it in a tie.
+// `rows` are one department's rows for the shot, and have none of those frames.
+pub fn assign(new_work: FrameSet, rows: [Work]) -> List<Assignment> {
+  claim result.map(each => each.span) == new_work.spans
+
+  ends = Set.of(rows.map(row => row.piece.span.last))
+  starts = Set.of(rows.map(row => row.piece.span.first))
+  staffed = rows.filter(row => not row.artist.is_empty())
+  by_end = staffed.sorted_by(row => row.piece.span.last)
+  by_start = staffed.sorted_by(row => row.piece.span.first)
+  new_work.spans.map(span => {
+    before = by_end.get(by_end.partition_point(row => row.piece.span.last < span.first) - 1)
+    after = by_start.get(by_start.partition_point(row => row.piece.span.first <= span.last))
+    nearest = if before is some(left)
+        and after is some(right)
+        and right.piece.span.first - span.last < span.first - left.piece.span.last {
+      after
+    } else {
+      before else after
+    }
+
+    Assignment {
+      span,
+      artist: nearest?.artist else "",
+      placement: placement_of(rows.size > 0, ends.has(span.first - 1), starts.has(span.last + 1)),
+    }
+  })
+}
