@@ -9,6 +9,7 @@ pub data Demand { needed: FrameSet, kept: FrameSet }
 pub data Job { work: Work, frames: FrameSet }
 
 pub data Balance {
+  rows: List<Work>,
   finished: FrameSet,    // needed, and finished
   scheduled: List<Job>,  // owed, and in an unfinished row
   new_work: FrameSet,    // owed, and in no row
@@ -125,6 +126,7 @@ pub fn square(demand: Demand, rows: [Work]) -> Balance {
   unfinished =
     rows.filter(row => row.status is :ongoing) + rows.filter(row => row.status is :planned)
   Balance {
+    rows,
     finished: demand.needed.within(done),
     scheduled: share_out(demand.needed.without(done), unfinished),
     new_work: demand.needed.without(tracked),

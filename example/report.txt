@@ -1,0 +1,48 @@
+The edit has 5 pieces and runs for 344 frames. Each piece may keep 8 spare frames at each end.
+
+FRAMES BY DEPARTMENT
+  Department  Needed  Finished  New  Scheduled  To stop  Wasted
+  layout         344       292   52          0        0     124
+  animation      344       292   52          0      112      12
+  color          344       140   52        152       52       0
+
+FRAMES BY ARTIST
+  Department  Artist        New  Scheduled  To stop  Wasted
+  layout      Amélie         16          0        0      52
+  layout      Farid           0          0        0      72
+  layout      (unassigned)   36          0        0       0
+  animation   Benoît         16          0        0       0
+  animation   Élodie          0          0      112      12
+  animation   (unassigned)   36          0        0       0
+  color       Chloé          16        152       52       0
+  color       (unassigned)   36          0        0       0
+
+NEW WORK
+  Department  Artist        Shot   Frames     Count  Note
+  layout      Amélie        sh010  1109-1124     16  extend the tail
+  layout      (unassigned)  sh060  1001-1036     36  not started
+  animation   Benoît        sh010  1109-1124     16  extend the tail
+  animation   (unassigned)  sh060  1001-1036     36  not started
+  color       Chloé         sh010  1109-1124     16  extend the tail
+  color       (unassigned)  sh060  1001-1036     36  not started
+
+OWED, AND ALREADY SCHEDULED
+  Department  Artist  Shot   Frames     Count  Note
+  color       Chloé   sh010  1009-1108    100  ongoing
+  color       Chloé   sh020  1009-1060     52  planned
+
+NO LONGER NEEDED: STOP
+  Department  Artist  Shot   Frames     Count  Note
+  animation   Élodie  sh020  1081-1120     40  not in the edit
+  animation   Élodie  sh040  1001-1072     72  shot canceled
+  color       Chloé   sh020  1069-1120     52  not in the edit
+
+FINISHED, BUT WASTED
+  Department  Artist  Shot   Frames     Count  Note
+  layout      Amélie  sh020  1069-1120     52  not in the edit
+  layout      Farid   sh040  1001-1072     72  shot canceled
+  animation   Élodie  sh020  1069-1080     12  not in the edit
+
+CANCELED SHOTS
+  Shot
+  sh040

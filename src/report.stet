@@ -1,0 +1,95 @@
+// Lays out the report for a terminal.
+import unicode
+import ./episode { Department, Piece }
+import ./findings { Finding, Kind }
+import ./frames { Span }
+import ./plan { Handles, Plan }
+
+fn frames_text(span: Span) -> Text {
+  if span.first == span.last { return "{span.first}" }
+  if span.first < 0 { "{span.first} to {span.last}" } else { "{span.first}-{span.last}" }
+}
+
+fn artist_text(artist: Str) -> Text {
+  if artist.is_empty() { "(unassigned)" } else { artist }
+}
+
+// A heading that ends in # is for a column of numbers.
+fn section(title: Str, headings: [Str], rows: [List<Text>]) -> Text {
+  if rows.is_empty() { return "\n{title}\n  none\n" }
+  alignments: List<unicode.Align> =
+    headings.map(each => if each.ends_with("#") { :right } else { :left })
+  top: List<Text> = headings.map(each => copy each.trim_suffix("#"))
+  var text = "\n{title}\n"
+  for line in unicode.format_table([top] + rows, alignments).lines() {
+    text.add("  {line.trim_end()}\n")
+  }
+
+  text
+}
+
+fn introduction(cut: [Piece], handles: Handles) -> Text {
+  pieces = cut.size.with_noun("piece", "pieces")
+  frames = cut.sum(piece => piece.span.count()).with_noun("frame", "frames")
+  spare = handles.count.with_noun("spare frame", "spare frames")
+  verb = if handles.are_owed { "needs" } else { "may keep" }
+  "The edit has {pieces} and runs for {frames}. Each piece {verb} {spare} at each end.\n"
+}
+
+// Returns the number of frames of each kind.
+fn totals(found: [Finding]) -> List<Text> {
+  Kind.all.map(kind => "{found.filter(each => each.kind == kind).sum(each => each.span.count())}")
+}
+
+fn by_department(plan: Plan, found: [Finding]) -> Text {
+  rows = Department.all.map(department => {
+    var finished = 0
+    for account, balance in plan.balances {
+      if account.department == department { finished += balance.finished.count() }
+    }
+
+    own = found.filter(each => each.department == department)
+    owed = own.filter(each => each.kind is :new_work | :scheduled).sum(each => each.span.count())
+    start: List<Text> = [department.name, "{finished + owed}", "{finished}"]
+    start + totals(own)
+  })
+
+  section(
+    "FRAMES BY DEPARTMENT",
+    ["Department", "Needed#", "Finished#", "New#", "Scheduled#", "To stop#", "Wasted#"],
+    rows,
+  )
+}
+
+fn by_artist(found: [Finding]) -> Text {
+  rows = found.group_by(each => (each.department, each.artist)).map((key, own) => {
+    start: List<Text> = [key.0.name, artist_text(key.1)]
+    start + totals(own)
+  })
+
+  section(
+    "FRAMES BY ARTIST",
+    ["Department", "Artist", "New#", "Scheduled#", "To stop#", "Wasted#"],
+    rows,
+  )
+}
+
+fn details(kind: Kind, found: [Finding]) -> Text {
+  rows: List<List<Text>> = found.filter(each => each.kind == kind).map(each => [
+    each.department.name,
+    artist_text(each.artist),
+    each.shot,
+    frames_text(each.span),
+    "{each.span.count()}",
+    each.why,
+  ])
+
+  section(kind.title, ["Department", "Artist", "Shot", "Frames", "Count#", "Note"], rows)
+}
+
+pub fn of_work(cut: [Piece], plan: Plan, handles: Handles) -> Text {
+  found = findings.list(plan)
+  var text = introduction(cut, handles) + by_department(plan, found) + by_artist(found)
+  for kind in Kind.all { text.add(details(kind, found)) }
+  text + section("CANCELED SHOTS", ["Shot"], plan.canceled.map(shot => [shot]))
+}
