@@ -2,7 +2,7 @@ import ./episode { Piece }
 
 fn assigned(first: Int, last: Int, rows: [(Str, Int, Int)]) -> Text {
   work = rows.map(((artist, start, end)) => {
-    piece = Piece { shot: "a", span: Span { first: start, last: end } }
+    piece = Piece("a", Span { first: start, last: end })
     Work { piece, department: :color, artist, status: :finished }
   })
 

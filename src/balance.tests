@@ -4,12 +4,7 @@ import ./frames { Span }
 fn set(first: Int, last: Int) -> FrameSet { FrameSet.of([Span { first, last }]) }
 
 fn row(artist: Str, status: Status, first: Int, last: Int) -> Work {
-  Work {
-    piece: Piece { shot: "a", span: Span { first, last } },
-    department: :color,
-    artist,
-    status,
-  }
+  Work { piece: Piece("a", Span { first, last }), department: :color, artist, status }
 }
 
 fn described(jobs: [Job]) -> List<Text> {

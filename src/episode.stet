@@ -5,7 +5,15 @@ pub type Department = layout | animation | color
 pub type Status = finished | ongoing | planned
 
 // Some frames of one shot. An edit is a list of these, in running order.
-pub data Piece { shot: Text, span: Span }
+pub data Piece {
+  name: Text,   // what its file calls the shot
+  shot: Text,   // the shot whose drawings it shows
+  span: Span,   // in that shot's numbers
+  offset: Int,  // what was added to its file's numbers to get those
+}
+
+// Returns a piece as its file gives it, before any link is followed.
+pub fn Piece.new(name: Str, span: Span) -> Piece { Piece { name, shot: name, span, offset: 0 } }
 
 // One row of the tracker. The artist is empty if nobody is assigned.
 pub data Work { piece: Piece, department: Department, artist: Text, status: Status }

@@ -9,6 +9,10 @@ pub fn Span.count(self) -> Int { @last - @first + 1 }
 
 pub fn Span.overlaps(self, other: Span) -> Bool { @first <= other.last and other.first <= @last }
 
+pub fn Span.shifted(self, offset: Int) -> Span {
+  Span { first: @first + offset, last: @last + offset }
+}
+
 pub type FrameSet { pub readonly spans: List<Span> = [] }
   // The spans are in order and never touch, so no frame is listed twice.
   claim every i in 0..@spans.size {

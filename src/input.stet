@@ -36,7 +36,7 @@ fn piece_in(row: Row, edit shots: Spellings) -> Piece {
     fail row.problem("the first frame, {first}, is after the last, {last}")
   }
 
-  Piece { shot, span: Span { first, last } }
+  Piece(shot, Span { first, last })
 }
 
 pub fn parse_edit(bytes: [u8], edit shots: Spellings) -> List<Piece> {

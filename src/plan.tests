@@ -8,7 +8,7 @@ type Spare = Int where 0 <= it <= 3
 data Drawn { shot: Shot, first: Start, extra: Extra }
 
 fn Drawn.piece(self) -> Piece {
-  Piece { shot: @shot.name, span: Span { first: @first, last: @first + @extra } }
+  Piece(@shot.name, Span { first: @first, last: @first + @extra })
 }
 
 fn Drawn.reaches(self, shot: Shot, frame: Int, reach: Int) -> Bool {
