@@ -15,5 +15,10 @@ pub data Piece {
 // Returns a piece as its file gives it, before any link is followed.
 pub fn Piece.new(name: Str, span: Span) -> Piece { Piece { name, shot: name, span, offset: 0 } }
 
+pub fn Piece.is_linked(self) -> Bool { @name != @shot or @offset != 0 }
+
+// Converts some of the shot's frames to the numbers that this piece's file uses.
+pub fn Piece.as_written(self, span: Span) -> Span { span.shifted(-@offset) }
+
 // One row of the tracker. The artist is empty if nobody is assigned.
 pub data Work { piece: Piece, department: Department, artist: Text, status: Status }

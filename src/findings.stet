@@ -2,7 +2,7 @@
 import text_search
 import ./assign
 import ./balance { Job }
-import ./episode { Department }
+import ./episode { Department, Piece }
 import ./frames { Span }
 import ./plan { Plan }
 
@@ -22,7 +22,8 @@ pub data Finding {
   why: Text,
 }
 
-// With no reason given, each line shows the status of its row.
+// Each line has its row's own name and numbers, so that the coordinator can find it in the tracker.
+// With no reason given, it shows the row's status.
 fn from_jobs(kind: Kind, jobs: [Job], why: Str?) -> List<Finding> {
   jobs.flat_map(job => job.frames.spans.map(span => {
     work = job.work
@@ -30,16 +31,26 @@ fn from_jobs(kind: Kind, jobs: [Job], why: Str?) -> List<Finding> {
       kind,
       department: work.department,
       artist: work.artist,
-      shot: work.piece.shot,
-      span,
+      shot: work.piece.name,
+      span: work.piece.as_written(span),
       why: why else work.status.name,
     }
   }))
 }
 
+// Says where the edit shows new frames under another name or other numbers.
+fn other_names(span: Span, linked: [Piece]) -> Text {
+  places = linked.filter_map(piece => {
+    "{piece.name} {piece.as_written(try piece.span.shared_with(span))}"
+  })
+
+  if places.is_empty() { "" } else { ", for {Set.of(places).keys().join(", ")}" }
+}
+
 // They're in order of department and artist, and then of each shot's first place in the edit.
-pub fn list(plan: Plan) -> List<Finding> {
+pub fn list(cut: [Piece], plan: Plan) -> List<Finding> {
   canceled = Set.of(plan.canceled)
+  linked = cut.filter(piece => piece.is_linked()).group_by(piece => piece.shot)
   var found = List<Finding>()
   for account, balance in plan.balances {
     for each in assign.assign(balance.new_work, balance.rows) {
@@ -49,7 +60,7 @@ pub fn list(plan: Plan) -> List<Finding> {
         artist: each.artist,
         shot: account.shot,
         span: each.span,
-        why: each.placement.text,
+        why: each.placement.text + other_names(each.span, linked.get(account.shot) else []),
       })
     }
 

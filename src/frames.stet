@@ -7,10 +7,21 @@ pub fn Span.has(self, frame: Int) -> Bool { @first <= frame <= @last }
 
 pub fn Span.count(self) -> Int { @last - @first + 1 }
 
-pub fn Span.overlaps(self, other: Span) -> Bool { @first <= other.last and other.first <= @last }
+pub fn Span.shared_with(self, other: Span) -> Span? {
+  first = max(@first, other.first)
+  last = min(@last, other.last)
+  if first <= last { Span { first, last } } else { none }
+}
 
 pub fn Span.shifted(self, offset: Int) -> Span {
   Span { first: @first + offset, last: @last + offset }
+}
+
+pub Span is Shown {
+  fn text(self) -> Text {
+    if @first == @last { return "{@first}" }
+    if @first < 0 { "{@first} to {@last}" } else { "{@first}-{@last}" }
+  }
 }
 
 pub type FrameSet { pub readonly spans: List<Span> = [] }

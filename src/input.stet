@@ -1,8 +1,9 @@
-// Turns the edit and the tracker into pieces and work.
+// Turns the rows of the edit, the tracker and the links file into values.
 import text_search
 import unicode
 import ./episode { Department, Piece, Status, Work }
 import ./frames { Span }
+import ./pairing { Elsewhere, Link }
 import ./sheet { Problem, Row }
 
 // Names that differ only in case are one name, which is spelled as it was first seen.
@@ -26,6 +27,12 @@ table status_named(word: Str) -> Status? {
   "ongoing" or "wip" or "en cours" => :ongoing
   "planned" or "todo" or "a faire" => :planned
   else                             => none
+}
+
+table elsewhere_named(word: Str) -> Elsewhere? {
+  "same" or "meme"   => :same
+  "other" or "autre" => :other
+  else               => none
 }
 
 fn piece_in(row: Row, edit shots: Spellings) -> Piece {
@@ -62,6 +69,24 @@ pub fn parse_tracker(bytes: [u8], edit shots: Spellings) -> List<Work> {
       department,
       artist: artists.settle(row.text(:artist)),
       status,
+    }
+  })
+}
+
+pub fn parse_links(bytes: [u8], edit shots: Spellings) -> List<Link> {
+  sheet.parse(bytes, [:shot, :source, :offset], optional: [:elsewhere]).map(row => {
+    word = row.text(:elsewhere)
+    elsewhere = elsewhere_named(text_search.fold(word))
+    if elsewhere is none and not word.is_empty() {
+      fail row.problem("elsewhere isn't same, other or blank: {word}")
+    }
+
+    Link {
+      line: row.line,
+      shot: shots.settle(row.name(:shot)),
+      source: shots.settle(row.name(:source)),
+      offset: if row.text(:offset).is_empty() { 0 } else { row.number(:offset) },
+      elsewhere,
     }
   })
 }

@@ -32,3 +32,17 @@ test "an edit keeps its order, and can't be empty" {
     == ["b", "a", "b"]
   expect parse_edit("shot,first,last\n", edit shots) fails Problem { line: 1, .. }
 }
+
+test "a link's offset may be blank, and its last column may be missing" {
+  var shots = Spellings()
+  expect parse_links("shot,source,offset\nb,a,", edit shots)
+    == [Link { line: 2, shot: "b", source: "a", offset: 0, elsewhere: none }]
+  expect parse_links("Plan;Origine;Décalage;Ailleurs\nB;A;-4;Même", edit shots)
+    == [Link { line: 2, shot: "b", source: "a", offset: -4, elsewhere: :same }]
+  expect parse_links("shot,source,offset,elsewhere\nb,a,0,yes", edit shots) fails Problem {
+    line: 2,
+    ..,
+  }
+
+  expect parse_links("shot,source,ofset\nb,a,4", edit shots) fails Problem { line: 1, .. }
+}

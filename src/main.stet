@@ -2,6 +2,8 @@ import cli
 import io
 import system
 import ./input
+import ./episode { Work }
+import ./pairing { Pairing }
 import ./plan { HandleCount, Handles, Plan }
 import ./report
 import ./sheet
@@ -9,9 +11,11 @@ import ./sheet
 // Compares an episode's latest edit with the frames that each department has finished.
 // EDIT is a CSV file with the columns shot, first and last, in running order.
 // TRACKER is a CSV file with the columns shot, department, artist, first, last and status.
+// The links are a CSV file with the columns shot, source and offset.
 data Options {
   cut: cli.File,
   tracker: cli.File,
+  links: cli.File?,          // where renamed, split and reused shots come from
   handles: HandleCount = 8,  // the spare frames to keep at each end of a piece
   owe_handles: Bool,         // count missing spare frames as owed
 }
@@ -29,10 +33,18 @@ fn load<T: Owned>(file: cli.File, parse: fn([u8]) -> T fails sheet.Problem) -> T
 
 fn compare(options: Options) -> Text {
   var shots = input.Spellings()
-  tracker = load(options.tracker, bytes => input.parse_tracker(bytes, edit shots))
-  cut = load(options.cut, bytes => input.parse_edit(bytes, edit shots))
+  rows = load(options.tracker, bytes => input.parse_tracker(bytes, edit shots))
+  pieces = load(options.cut, bytes => input.parse_edit(bytes, edit shots))
+  pairing = if options.links is some(file) {
+    load(file, bytes => Pairing(input.parse_links(bytes, edit shots), rows))
+  } else {
+    Pairing.unlinked()
+  }
+
+  tracker = rows.map(row => Work { ..row, piece: pairing.place_elsewhere(row.piece) })
+  cut = pieces.map(piece => pairing.place_in_edit(piece))
   handles = Handles { count: options.handles, are_owed: options.owe_handles }
-  report.of_work(cut, Plan(cut, tracker, handles), handles)
+  report.of_work(cut, Plan(cut, tracker, handles), handles) + report.of_links(cut)
 }
 
 fn main() -> u8 {

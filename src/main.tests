@@ -3,6 +3,7 @@ import server/scenarios { CommandResult, run_command, write_file }
 
 const example_edit: [u8] = embed "../example/edit.csv"
 const example_tracker: [u8] = embed "../example/tracker.csv"
+const example_links: [u8] = embed "../example/links.csv"
 const example_report: [u8] = embed "../example/report.txt"
 
 fn with_files(cut: Str, tracker: Str, scene: fn()) {
@@ -30,7 +31,8 @@ test "the example's report" with scenarios {
   scenarios.run(main, autostart: false, () => {
     write_file("edit.csv", example_edit)
     write_file("tracker.csv", example_tracker)
-    result = run_command("edit.csv tracker.csv")
+    write_file("links.csv", example_links)
+    result = run_command("edit.csv tracker.csv --links links.csv")
     expect result == CommandResult { stdout: example_report.utf8_lossy() }
   })
 }
@@ -73,5 +75,44 @@ test "a name can't send control codes to the terminal" with scenarios {
   with_files("a\u{1b}[2J,1,20", "b\u{1b}[2J,color,C\u{1b}[2J,1,5,done", () => {
     result = run_command("edit.csv tracker.csv")
     expect result.exit_code == 0 and not (result.stdout + result.stderr).contains("\u{1b}")
+  })
+}
+
+fn link(rows: Str) {
+  write_file("links.csv", "shot,source,offset,elsewhere\n{rows}")
+}
+
+const linked = "--links links.csv --handles 0"
+
+test "a split shot isn't canceled while one piece of it remains" with scenarios {
+  with_files("a2,1,30", "a,layout,Ana,1,60,done\na1,color,Bo,1,40,wip", () => {
+    link("a1,a,0,same\na2,a,40,")
+    expect rows_under("CANCELED", linked).is_empty()
+    expect rows_under("NEW", linked)[0] == "layout Ana a 61-70 10 extend the tail, for a2 21-30"
+    expect rows_under("FINISHED", linked) == ["layout Ana a 1-40 40 not in the edit"]
+    expect rows_under("NO LONGER", linked) == ["color Bo a1 1-40 40 not in the edit"]
+    expect rows_under("PAIRED", linked) == ["a2 1-30 a 41-70"]
+  })
+}
+
+test "frames reused under another name are owed once" with scenarios {
+  with_files("a,1,20\nb,1,20\na,1,20", "a,color,Ana,1,20,wip\nb,color,Bo,1,20,wip", () => {
+    link("b,a,10,same")
+    expect rows_under("FRAMES BY DEPARTMENT", linked)
+      == ["layout 30 0 30 0 0 0", "animation 30 0 30 0 0 0", "color 30 0 0 30 10 0"]
+    expect rows_under("OWED", linked)
+      == ["color Ana a 1-20 20 ongoing", "color Bo b 11-20 10 ongoing"]
+    expect rows_under("NO LONGER", linked) == ["color Bo b 1-10 10 scheduled twice"]
+  })
+}
+
+test "a name that has passed to another shot doesn't bring its frames along" with scenarios {
+  with_files("b,1,20", "a,layout,Ana,1,10,done\nb,layout,Bo,1,20,done", () => {
+    link("b,a,0,")
+    expect run_command("edit.csv tracker.csv {linked}").stderr
+      .starts_with("recut: links.csv:2: b is also")
+    link("b,a,0,other")
+    expect rows_under("NEW", linked)[0] == "layout Ana a 11-20 10 extend the tail, for b 11-20"
+    expect rows_under("CANCELED", linked) == ["b"]
   })
 }

@@ -12,6 +12,8 @@ data Origin { shot: Text, offset: Int }
 
 pub type Pairing { in_edit: Map<Text, Origin>, in_tracker: Map<Text, Origin> }
 
+pub fn Pairing.unlinked() -> Pairing { Pairing { in_edit: Map(), in_tracker: Map() } }
+
 pub fn Pairing.new(links: [Link], tracker: [Work]) -> Pairing {
   // A link from a shot to itself, with no offset, only says what's true without it.
   moving = links.filter(link => link.shot != link.source or link.offset != 0)

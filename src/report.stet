@@ -2,13 +2,7 @@
 import unicode
 import ./episode { Department, Piece }
 import ./findings { Finding, Kind }
-import ./frames { Span }
 import ./plan { Handles, Plan }
-
-fn frames_text(span: Span) -> Text {
-  if span.first == span.last { return "{span.first}" }
-  if span.first < 0 { "{span.first} to {span.last}" } else { "{span.first}-{span.last}" }
-}
 
 fn artist_text(artist: Str) -> Text {
   if artist.is_empty() { "(unassigned)" } else { artist }
@@ -79,7 +73,7 @@ fn details(kind: Kind, found: [Finding]) -> Text {
     each.department.name,
     artist_text(each.artist),
     each.shot,
-    frames_text(each.span),
+    "{each.span}",
     "{each.span.count()}",
     each.why,
   ])
@@ -88,8 +82,16 @@ fn details(kind: Kind, found: [Finding]) -> Text {
 }
 
 pub fn of_work(cut: [Piece], plan: Plan, handles: Handles) -> Text {
-  found = findings.list(plan)
+  found = findings.list(cut, plan)
   var text = introduction(cut, handles) + by_department(plan, found) + by_artist(found)
   for kind in Kind.all { text.add(details(kind, found)) }
   text + section("CANCELED SHOTS", ["Shot"], plan.canceled.map(shot => [shot]))
+}
+
+pub fn of_links(cut: [Piece]) -> Text {
+  rows: List<List<Text>> = cut
+    .filter(piece => piece.is_linked())
+    .map(piece => [piece.name, "{piece.as_written(piece.span)}", piece.shot, "{piece.span}"])
+
+  section("PAIRED THROUGH LINKS", ["In the edit", "Frames", "Source", "Frames"], rows)
 }

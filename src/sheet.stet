@@ -13,6 +13,9 @@ pub table Column | other_headings: Str {
   department     | "departement,etape"
   artist         | "artiste"
   status         | "statut,etat"
+  source         | "origine"
+  offset         | "decalage"
+  elsewhere      | "ailleurs"
 }
 
 pub type Row { pub readonly line: Int, cells: Map<Column, Text> }
@@ -61,10 +64,9 @@ fn decode(bytes: [u8]) -> Text {
   text
 }
 
-fn find_column(headings: [Text], column: Column, line: Int) -> Int {
+fn find_column(headings: [Text], column: Column, line: Int) -> Int? {
   words = "{column.name},{column.other_headings}"
-  at = headings.find_where(heading => is_one_of(heading, words))
-    else fail Problem { line, message: "there's no column named {column.name}" }
+  at = try headings.find_where(heading => is_one_of(heading, words))
   if headings[at + 1..].any(heading => is_one_of(heading, words)) {
     fail Problem { line, message: "more than one column means {column.name}" }
   }
@@ -83,17 +85,28 @@ fn filled_rows(text: Str) -> List<(Int, List<Text>)> {
   rows
 }
 
-// Returns the rows below the headings. Each of `columns` has to be there, and others are ignored.
-pub fn parse(bytes: [u8], columns: [Column]) -> List<Row> {
+// Returns the rows below the headings. An `optional` column that's missing reads as blank, and
+// columns that weren't asked for are ignored.
+pub fn parse(bytes: [u8], required: [Column], optional: [Column] = []) -> List<Row> {
   rows = filled_rows(decode(bytes))
   (heading_line, headings) = rows.first()
     else fail Problem { line: 1, message: "the file is empty" }
-  places = columns.map(column => (column, find_column(headings, column, heading_line)))
+  places =
+    (required + optional).map(column => (column, find_column(headings, column, heading_line)))
+  for (column, at) in places {
+    if at is none and required.has(column) {
+      fail Problem { line: heading_line, message: "there's no column named {column.name}" }
+    }
+  }
+
   rows[1..].map(((line, cells)) => {
     if cells.size != headings.size {
       fail Problem { line, message: "expected {headings.size} cells, but found {cells.size}" }
     }
 
-    Row { line, cells: Map.of(places, ((column, at)) => (column, cells[at])) }
+    Row {
+      line,
+      cells: Map.of(places, ((column, at)) => (column, at.map(index => cells[index]) else "")),
+    }
   })
 }
