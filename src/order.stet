@@ -1,0 +1,93 @@
+// Finds the pieces that have changed places. Nothing here affects what's owed.
+import ./episode { Piece, Work }
+import ./frames { FrameSet, Span }
+
+// A piece's index in the latest edit, and in the earlier order.
+pub data Move { now: Int, was: Int }
+
+// Frames that a piece of the latest edit shares with a piece of the earlier order.
+data Match { now: Int, was: Int, span: Span }
+
+// Where those frames began and ended in the earlier order.
+fn Match.start(self) -> (Int, Int) { (@was, @span.first) }
+fn Match.end(self) -> (Int, Int) { (@was, @span.last) }
+
+// Stands in for a previous edit: each shot, whole, where the tracker first lists it.
+pub fn of_tracker(tracker: [Work]) -> List<Piece> {
+  whole = Span { first: Int.min_value(), last: Int.max_value() }
+  Set.of(tracker.map(row => row.piece.shot)).keys().map(shot => Piece(shot, whole))
+}
+
+// Returns the matches of each piece of `cut`.
+fn matches_of(earlier: [Piece], cut: [Piece]) -> List<List<Match>> {
+  places = List.filled_by(earlier.size, at => at).group_by(at => earlier[at].shot)
+  List.filled_by(cut.size, now => {
+    (places.get(cut[now].shot) else []).filter_map(was => {
+      Match { now, was, span: try earlier[was].span.shared_with(cut[now].span) }
+    })
+  })
+}
+
+// A run of matches that are in the same order in both. `before` is the index of the rest of it.
+data Run { last: Match, frames: Int, before: Int? }
+
+// Returns the run with the most frames. Counting pieces instead would let a few short flashbacks
+// outweigh the scene that they come from.
+fn longest_run(matches: [List<Match>]) -> List<Match> {
+  // `best` has the runs that are worth extending. Each ends later and is longer than the last.
+  var runs = List<Run>(), best = List<Int>()
+  for choices in matches {
+    // A piece has only one place in a run, so its matches mustn't extend each other.
+    extended = choices.map(last => {
+      before = best.get(best.partition_point(at => runs[at].last.end() < last.start()) - 1)
+      Run { last, frames: last.span.count() + (before.map(at => runs[at].frames) else 0), before }
+    })
+
+    for run in extended {
+      start = best.partition_point(at => runs[at].last.end() < run.last.end())
+      if start > 0 and runs[best[start - 1]].frames >= run.frames { continue }
+      if best.get(start) is some(at)
+          and runs[at].last.end() == run.last.end()
+          and runs[at].frames >= run.frames {
+        continue
+      }
+
+      best.remove_range(start, best.partition_point(at => runs[at].frames <= run.frames))
+      best.insert(start, runs.size)
+      runs.push(run)
+    }
+  }
+
+  var found = List<Match>(), next = best.last()
+  while next is some(at) {
+    found.push(runs[at].last)
+    next = runs[at].before
+  }
+
+  found.reversed()
+}
+
+// Whether a match lies between its neighbors in `run`. It may overlap them, as split pieces can.
+fn is_in_place(run: [Match], found: Match) -> Bool {
+  before = run.get(run.partition_point(each => each.now < found.now) - 1)
+  after = run.get(run.partition_point(each => each.now <= found.now))
+  not (before is some(left) and found.end() < left.start())
+    and not (after is some(right) and right.end() < found.start())
+}
+
+// A piece has moved if it's out of order, unless it only repeats frames that are still in place.
+pub fn moves(earlier: [Piece], cut: [Piece]) -> List<Move> {
+  matches = matches_of(earlier, cut)
+  run = longest_run(matches)
+  var still_shown = List.filled(earlier.size, FrameSet.of([]))
+  for choices in matches {
+    for each in choices {
+      if is_in_place(run, each) { still_shown[each.was].add(each.span) }
+    }
+  }
+
+  matches.filter(choices => not choices.any(each => is_in_place(run, each))).filter_map(choices => {
+    gone = try choices.first_where(each => not still_shown[each.was].gaps_in(each.span).is_empty())
+    Move { now: gone.now, was: gone.was }
+  })
+}
