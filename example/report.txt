@@ -51,6 +51,14 @@ CANCELED SHOTS
   Shot
   sh040
 
+MOVED, COMPARED WITH THE TRACKER'S ORDER
+  Was  Now  Shot   Frames     Follows  Note
+    5    2  sh055  1009-1056  sh010    merely moved
+
+REUSED, AND COUNTED ONCE
+  Piece  Shot   Frames     Count
+      7  sh070  1001-1024     24
+
 PAIRED THROUGH LINKS
   In the edit  Frames     Source  Frames
   sh055        1009-1056  sh050   1009-1056

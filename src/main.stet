@@ -3,6 +3,7 @@ import io
 import system
 import ./input
 import ./episode { Work }
+import ./order
 import ./pairing { Pairing }
 import ./plan { HandleCount, Handles, Plan }
 import ./report
@@ -16,6 +17,7 @@ data Options {
   cut: cli.File,
   tracker: cli.File,
   links: cli.File?,          // where renamed, split and reused shots come from
+  previous: cli.File?,       // the edit before this one, to see what moved
   handles: HandleCount = 8,  // the spare frames to keep at each end of a piece
   owe_handles: Bool,         // count missing spare frames as owed
 }
@@ -43,8 +45,19 @@ fn compare(options: Options) -> Text {
 
   tracker = rows.map(row => Work { ..row, piece: pairing.place_elsewhere(row.piece) })
   cut = pieces.map(piece => pairing.place_in_edit(piece))
+  (earlier, source) = if options.previous is some(file) {
+    previous = load(file, bytes => input.parse_edit(bytes, edit shots))
+    (previous.map(piece => pairing.place_elsewhere(piece)), "THE PREVIOUS EDIT")
+  } else {
+    (order.of_tracker(tracker), "THE TRACKER'S ORDER")
+  }
+
   handles = Handles { count: options.handles, are_owed: options.owe_handles }
-  report.of_work(cut, Plan(cut, tracker, handles), handles) + report.of_links(cut)
+  squared = Plan(cut, tracker, handles)
+  report.of_work(cut, squared, handles)
+    + report.of_moves(cut, earlier, source, squared)
+    + report.of_repeats(cut)
+    + report.of_links(cut)
 }
 
 fn main() -> u8 {

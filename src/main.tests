@@ -116,3 +116,21 @@ test "a name that has passed to another shot doesn't bring its frames along" wit
     expect rows_under("CANCELED", linked) == ["b"]
   })
 }
+
+test "a move is listed, and changes no work" with scenarios {
+  tracker = ["layout", "animation", "color"]
+    .map(step => "a,{step},Ana,1,50,done\nb,{step},Ana,1,20,done\nc,{step},Ana,1,9,done\n")
+    .join("")
+  with_files("a,1,50\nb,1,20\nc,1,10", tracker, () => {
+    in_order = run_command("edit.csv tracker.csv").stdout
+    expect rows_under("MOVED").is_empty()
+    write_file("edit.csv", "shot,first,last\nc,1,10\nb,1,20\na,1,50")
+    expect run_command("edit.csv tracker.csv").stdout.cut_text("MOVED").0
+      == in_order.cut_text("MOVED").0
+    expect rows_under("MOVED, COMPARED WITH THE TRACKER")
+      == ["3 1 c 1-10 (the start) has new work too", "2 2 b 1-20 c merely moved"]
+    write_file("old.csv", "shot,first,last\nc,1,9\na,1,50\nb,1,20")
+    expect rows_under("MOVED, COMPARED WITH THE PREVIOUS", "--previous old.csv")
+      == ["3 2 b 1-20 c merely moved"]
+  })
+}

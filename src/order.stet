@@ -1,4 +1,4 @@
-// Finds the pieces that have changed places. Nothing here affects what's owed.
+// Finds the pieces that have changed places or are shown again. Nothing here affects what's owed.
 import ./episode { Piece, Work }
 import ./frames { FrameSet, Span }
 
@@ -90,4 +90,18 @@ pub fn moves(earlier: [Piece], cut: [Piece]) -> List<Move> {
     gone = try choices.first_where(each => not still_shown[each.was].gaps_in(each.span).is_empty())
     Move { now: gone.now, was: gone.was }
   })
+}
+
+// Frames of the piece at index `now` that the edit has already shown.
+pub data Repeat { now: Int, span: Span }
+
+pub fn repeats(cut: [Piece]) -> List<Repeat> {
+  var shown = Map<Text, FrameSet>(), found = List<Repeat>()
+  for now, piece in cut {
+    edit frames = shown.get_or_insert(piece.shot, FrameSet.of([]))
+    for span in FrameSet.of([piece.span]).within(frames).spans { found.push(Repeat { now, span }) }
+    frames.add(piece.span)
+  }
+
+  found
 }

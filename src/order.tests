@@ -64,3 +64,8 @@ test "a shuffle moves as few frames as can explain it" (drawn: [(Small, Small); 
   expect shuffle.filter(at => not found.any(each => each.was == at)).is_sorted()
   expect found.sum(each => drawn[each.was].0 + 1) == fewest
 }
+
+test "frames are repeats from their second showing on" {
+  expect repeats(pieces("a:10-20 b a:21-30 a:1-12 a:5-5")).map(each => "{each.now} {each.span}")
+    == ["3 10-12", "4 5"]
+}

@@ -2,7 +2,9 @@
 import unicode
 import ./episode { Department, Piece }
 import ./findings { Finding, Kind }
-import ./plan { Handles, Plan }
+import ./frames { FrameSet }
+import ./order
+import ./plan { Account, Handles, Plan }
 
 fn artist_text(artist: Str) -> Text {
   if artist.is_empty() { "(unassigned)" } else { artist }
@@ -86,6 +88,43 @@ pub fn of_work(cut: [Piece], plan: Plan, handles: Handles) -> Text {
   var text = introduction(cut, handles) + by_department(plan, found) + by_artist(found)
   for kind in Kind.all { text.add(details(kind, found)) }
   text + section("CANCELED SHOTS", ["Shot"], plan.canceled.map(shot => [shot]))
+}
+
+fn has_new_work(plan: Plan, piece: Piece) -> Bool {
+  Department.all.any(department => {
+    new_work = plan.balances[Account { shot: piece.shot, department }].new_work
+    not FrameSet.of([piece.span]).within(new_work).is_empty()
+  })
+}
+
+// `source` says where the `earlier` order came from.
+pub fn of_moves(cut: [Piece], earlier: [Piece], source: Str, plan: Plan) -> Text {
+  rows: List<List<Text>> = order.moves(earlier, cut).map(move => {
+    piece = cut[move.now]
+    [
+      "{move.was + 1}",
+      "{move.now + 1}",
+      piece.name,
+      "{piece.as_written(piece.span)}",
+      cut.get(move.now - 1)?.name else "(the start)",
+      if has_new_work(plan, piece) { "has new work too" } else { "merely moved" },
+    ]
+  })
+
+  section(
+    "MOVED, COMPARED WITH {source}",
+    ["Was#", "Now#", "Shot", "Frames", "Follows", "Note"],
+    rows,
+  )
+}
+
+pub fn of_repeats(cut: [Piece]) -> Text {
+  rows: List<List<Text>> = order.repeats(cut).map(repeat => {
+    piece = cut[repeat.now]
+    ["{repeat.now + 1}", piece.name, "{piece.as_written(repeat.span)}", "{repeat.span.count()}"]
+  })
+
+  section("REUSED, AND COUNTED ONCE", ["Piece#", "Shot", "Frames", "Count#"], rows)
 }
 
 pub fn of_links(cut: [Piece]) -> Text {
