@@ -18,6 +18,14 @@ FRAMES BY ARTIST
   color       Gaël           12          0        0       0
   color       (unassigned)   36          0        0       0
 
+CANCELED SHOTS
+  Shot
+  sh040
+
+SHOTS THAT THE TRACKER LACKS
+  Shot   Note
+  sh060
+
 NEW WORK
   Department  Artist        Shot   Frames     Count  Note
   layout      Amélie        sh010  1109-1124     16  extend the tail, for sh070 1009-1024
@@ -46,10 +54,6 @@ FINISHED, BUT WASTED
   layout      Amélie  sh020  1069-1120     52  not in the edit
   layout      Farid   sh040  1001-1072     72  shot canceled
   animation   Élodie  sh020  1069-1080     12  not in the edit
-
-CANCELED SHOTS
-  Shot
-  sh040
 
 MOVED, COMPARED WITH THE TRACKER'S ORDER
   Was  Now  Shot   Frames     Follows  Note

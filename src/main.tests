@@ -134,3 +134,10 @@ test "a move is listed, and changes no work" with scenarios {
       == ["3 2 b 1-20 c merely moved"]
   })
 }
+
+test "a split with no link isn't paired, but is pointed out" with scenarios {
+  with_files("sh1A,1,20", "sh1,layout,Ana,1,20,done", () => {
+    expect rows_under("CANCELED") == ["sh1"]
+    expect rows_under("SHOTS THAT") == ["sh1A looks like sh1: if it comes from there, add a link"]
+  })
+}

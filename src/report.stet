@@ -1,8 +1,9 @@
 // Lays out the report for a terminal.
 import unicode
-import ./episode { Department, Piece }
+import ./episode { Department, Piece, Work }
 import ./findings { Finding, Kind }
 import ./frames { FrameSet }
+import ./new_shots
 import ./order
 import ./plan { Account, Handles, Plan }
 
@@ -83,11 +84,22 @@ fn details(kind: Kind, found: [Finding]) -> Text {
   section(kind.title, ["Department", "Artist", "Shot", "Frames", "Count#", "Note"], rows)
 }
 
-pub fn of_work(cut: [Piece], plan: Plan, handles: Handles) -> Text {
+// These come before the details, since a missing link shows here and makes those wrong.
+fn shot_changes(cut: [Piece], tracker: [Work], plan: Plan) -> Text {
+  section("CANCELED SHOTS", ["Shot"], plan.canceled.map(shot => [shot]))
+    + section(
+      "SHOTS THAT THE TRACKER LACKS",
+      ["Shot", "Note"],
+      new_shots.list(cut, tracker).map(each => [each.shot, each.hint]),
+    )
+}
+
+pub fn of_work(cut: [Piece], tracker: [Work], plan: Plan, handles: Handles) -> Text {
   found = findings.list(cut, plan)
   var text = introduction(cut, handles) + by_department(plan, found) + by_artist(found)
+  text.add(shot_changes(cut, tracker, plan))
   for kind in Kind.all { text.add(details(kind, found)) }
-  text + section("CANCELED SHOTS", ["Shot"], plan.canceled.map(shot => [shot]))
+  text
 }
 
 fn has_new_work(plan: Plan, piece: Piece) -> Bool {
