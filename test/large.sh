@@ -1,0 +1,44 @@
+#!/bin/sh
+# Runs the built program on far more rows than an episode has, and checks its totals.
+set -eu
+
+expect_line() {
+  tr -s ' ' < report | grep -qxF -- " $1" || { echo "expected: $1"; head -20 report; exit 1; }
+}
+
+# 20,000 shots are renamed and reversed, and each loses 20 frames at its head and gains 10 at its tail.
+awk 'BEGIN {
+  print "shot,first,last" > "edit.csv"
+  print "shot,source,offset" > "links.csv"
+  print "shot,department,artist,first,last,status" > "tracker.csv"
+  for (i = 1; i <= 20000; i++) {
+    print "new" (20001 - i) ",21,110" > "edit.csv"
+    print "new" i ",old" i ",1000" > "links.csv"
+    print "old" i ",layout,artist" (i % 40) ",1001,1100,done" > "tracker.csv"
+    print "old" i ",animation,artist" (i % 40) ",1001,1100,wip" > "tracker.csv"
+  }
+}'
+"$PROGRAM" edit.csv tracker.csv --links links.csv > report
+expect_line 'layout 1800000 1600000 200000 0 0 240000'
+expect_line 'animation 1800000 0 200000 1600000 240000 0'
+expect_line 'color 1800000 0 1800000 0 0 0'
+[ "$(grep -c 'has new work too' report)" = 19999 ]
+
+# One shot is cut into 50,000 pieces, and tracked a frame at a time, backward.
+awk 'BEGIN {
+  print "shot,first,last" > "edit.csv"
+  print "shot,department,artist,first,last,status" > "tracker.csv"
+  for (i = 1; i <= 50000; i++) {
+    print "a," (4 * i) "," (4 * i + 1) > "edit.csv"
+    frame = 4 * (50001 - i)
+    print "a,layout,Ana," frame "," frame ",wip" > "tracker.csv"
+  }
+}'
+"$PROGRAM" edit.csv tracker.csv > report
+expect_line 'layout 100000 0 50000 50000 0 0'
+
+# The widest numbers that are accepted.
+printf 'shot,first,last\nb,-2147483648,2147483647\n' > edit.csv
+printf 'shot,source,offset\nb,a,2147483647\n' > links.csv
+"$PROGRAM" edit.csv tracker.csv --links links.csv --handles 2147483647 --owe-handles > report
+expect_line 'color 8589934590 0 8589934590 0 0 0'
