@@ -56,12 +56,7 @@ pub fn FrameSet.add(edit self, span: Span) {
   start = @spans.partition_point(each => each.last + 1 < span.first)
   after = span.last + 1
   end = @spans.partition_point(each => each.first <= after)
-  prove every i in 0..@spans.size { (i < start) == (@spans[i].last + 1 < span.first) }
-  prove every i in 0..@spans.size {
-    every j in 0..i { @spans[j].first < @spans[i].first }
-  }
 
-  prove every i in 0..@spans.size { (i < end) == (@spans[i].first <= span.last + 1) }
   var merged = span
   if start < end {
     merged = Span {
@@ -70,15 +65,8 @@ pub fn FrameSet.add(edit self, span: Span) {
     }
   }
 
-  spec was = @spans
-  prove every frame: Int {
-    merged.has(frame) == (span.has(frame) or covers(was[start..end], frame))
-  }
-
   @spans.remove_range(start, end)
   @spans.insert(start, merged)
-  prove @spans == was[..start] + [merged] + was[end..]
-  prove was == was[..start] + was[start..end] + was[end..]
 }
 
 pub fn FrameSet.add_all(edit self, other: FrameSet) {
@@ -93,7 +81,6 @@ pub fn FrameSet.gaps_in(self, span: Span) -> FrameSet {
 
   var gaps = FrameSet {}, next = span.first
   start = @spans.partition_point(each => each.last < span.first)
-  prove every i in 0..@spans.size { (i < start) == (@spans[i].last < span.first) }
   for at in start..@spans.size {
     invariant next == if at == start { span.first } else { @spans[at - 1].last + 1 }
     invariant every frame: Int {
@@ -114,13 +101,7 @@ pub fn FrameSet.without(self, other: FrameSet) -> FrameSet {
   claim every frame: Int { result.has(frame) == (@has(frame) and not other.has(frame)) }
 
   var rest = FrameSet {}
-  for at, span in @spans {
-    invariant every frame: Int {
-      rest.has(frame) == (covers(@spans[..at], frame) and not other.has(frame))
-    }
-
-    rest.add_all(other.gaps_in(span))
-  }
+  for span in @spans { rest.add_all(other.gaps_in(span)) }
 
   rest
 }

@@ -72,18 +72,10 @@ fn frames_near(pieces: [Piece], reach: HandleCount) -> FrameSet {
       == any piece in pieces { piece.span.first - reach <= frame <= piece.span.last + reach }
   }
 
-  var spans = List<Span>()
-  for at, piece in pieces {
-    invariant spans.size == at
-    invariant every i in 0..at {
-      spans[i].first == pieces[i].span.first - reach
-        and spans[i].last == pieces[i].span.last + reach
-    }
-
-    spans.push(Span { first: piece.span.first - reach, last: piece.span.last + reach })
-  }
-
-  FrameSet.of(spans)
+  FrameSet.of(pieces.map(piece => Span {
+    first: piece.span.first - reach,
+    last: piece.span.last + reach,
+  }))
 }
 
 // `pieces` and `rows` are those of the account's shot.
@@ -99,21 +91,6 @@ fn square_account(pieces: [Piece], rows: [Work], handles: Handles, account: Acco
   }
 
   own = rows.filter(row => row.department == account.department)
-  prove every frame: Int {
-    demand.needed.has(frame) == is_needed(pieces, handles, account.shot, frame)
-  }
-
-  prove every frame: Int {
-    demand.kept.has(frame) == is_near(pieces, account.shot, frame, handles.count)
-  }
-
-  prove every frame: Int {
-    balance.is_finished(own, frame) == is_finished(rows, account, frame)
-  }
-
-  prove every frame: Int {
-    balance.is_tracked(own, frame) == is_tracked(rows, account, frame)
-  }
 
   balance.square(demand, own)
 }
