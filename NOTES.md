@@ -24,3 +24,25 @@ SPEC.md is a brief, so these were decided without the owner.
 5. A frame that the edit shows, or a spare frame beside it, is never called wasted or cut.
 6. Nobody is left drawing frames that the edit has dropped.
 7. A row that can't be understood stops the run. It's never skipped or guessed at.
+
+## Other rules
+- Names of shots and artists match whatever their case, but accents count. A name is printed as it
+  was first read, and the tracker is read first.
+- Frame numbers and offsets may be negative, and have to fit in 32 bits. Spare frames don't stop
+  at frame 0 or 1.
+- An edit with no pieces is refused, as a failed export. An empty tracker is accepted.
+- A shot can have only one link. Links may form a chain, but not a circle. A blank offset is 0.
+- The previous edit's names are read as the tracker's are, so a link marked `other` doesn't apply
+  to them.
+- A shot whose drawings are reused isn't canceled, even if its own name has left the edit.
+- Where unfinished rows overlap, an ongoing one keeps the frames before a planned one, and then the
+  earlier row. The others are told to stop. A wasted frame is counted for the first row that has it.
+- Unfinished work on spare frames is left to go on, and isn't listed unless they're owed or another
+  row has them.
+- New work halfway between two artists goes to the one before it. It's unassigned if the department
+  has nobody on the shot.
+- New work is given in the source shot's name and numbers, with the edit's in a note. Scheduled,
+  stopped and wasted frames are given as their tracker row has them.
+- The pieces listed as moved are those with the fewest frames that explain the new order. So if a
+  long shot jumps over a short one, the short one is listed. A piece that only repeats frames which
+  are still in place is reused, and not moved.
