@@ -1,5 +1,7 @@
 // These tests run the real main on a simulated machine.
 import server/scenarios { CommandResult, run_command, write_file }
+import ./episode { Department }
+import ./model { Entry, Episode, Fate }
 
 const example_edit: [u8] = embed "../example/edit.csv"
 const example_tracker: [u8] = embed "../example/tracker.csv"
@@ -14,13 +16,20 @@ fn with_files(cut: Str, tracker: Str, scene: fn()) {
   })
 }
 
+// Returns the cells of each row under one title.
+fn cells_under(printed: Str, title: Str) -> List<List<Text>> {
+  block = printed.split_text("\n\n").first_where(each => each.starts_with(title))
+    else panic("no such title")
+  block.lines()[2..].map(line => {
+    line.split_text("  ").filter(cell => not cell.is_blank()).map(cell => copy cell.trim())
+  })
+}
+
 // Runs the tool, and returns the rows under one title, with single spaces between their cells.
 fn rows_under(title: Str, options: Str = "") -> List<Text> {
   result = run_command("edit.csv tracker.csv {options}")
   expect result.exit_code == 0
-  block = result.stdout.split_text("\n\n").first_where(each => each.starts_with(title))
-    else panic("no such title")
-  block.lines()[2..].map(line => line.words().list().join(" "))
+  cells_under(result.stdout, title).map(cells => cells.join(" "))
 }
 
 fn refusal(message: Str) -> CommandResult {
@@ -139,5 +148,85 @@ test "a split with no link isn't paired, but is pointed out" with scenarios {
   with_files("sh1A,1,20", "sh1,layout,Ana,1,20,done", () => {
     expect rows_under("CANCELED") == ["sh1"]
     expect rows_under("SHOTS THAT") == ["sh1A looks like sh1: if it comes from there, add a link"]
+  })
+}
+
+fn report_for(drawn: Episode) -> Text {
+  write_file("edit.csv", drawn.edit_file())
+  write_file("tracker.csv", drawn.tracker_file())
+  write_file("links.csv", drawn.links_file())
+  result = run_command("edit.csv tracker.csv --links links.csv {drawn.options()}")
+  expect result.stderr == "" and result.exit_code == 0
+  result.stdout
+}
+
+fn number(cell: Str) -> Int { cell.to_int() else panic("not a number") }
+
+// Reads a printed range, such as "7", "7-9" or "-2 to 0".
+fn frames_in(cell: Str) -> List<Int> {
+  (first, last) = cell.cut_text(if cell.starts_with("-") { " to " } else { "-" })
+  List.filled_by(number(last else first) - number(first) + 1, at => number(first) + at)
+}
+
+const listings: List<(Fate, Text)> = [
+  (:new_work, "NEW"),
+  (:scheduled, "OWED"),
+  (:stop, "NO LONGER"),
+  (:wasted, "FINISHED"),
+]
+
+fn entries_in(printed: Str) -> List<Entry> {
+  var entries = List<Entry>()
+  for (fate, title) in listings {
+    for cells in cells_under(printed, title) {
+      [department, artist, name, frames, count, note] = cells else panic("six cells")
+      expect number(count) == frames_in(frames).size
+      for frame in frames_in(frames) {
+        entry = Entry { fate, department, name, frame }
+        entries.push(if fate is :new_work { entry } else { Entry { ..entry, artist, note } })
+      }
+    }
+  }
+
+  entries
+}
+
+fn expect_department_totals(printed: Str, entries: [Entry]) {
+  expected = Department.all.map(department => {
+    own = entries.filter(each => each.department == department.name)
+    counts = Fate.all.map(fate => "{own.count(each => each.fate == fate)}")
+    needed = own.count(each => each.fate is :finished | :new_work | :scheduled)
+    "{department.name} {needed} {counts.join(" ")}"
+  })
+
+  expect cells_under(printed, "FRAMES BY DEPARTMENT").map(cells => cells.join(" ")) == expected
+}
+
+// An artist's totals are the sums of that artist's lines.
+fn expect_artist_totals(printed: Str) {
+  var sums = Map<Text, [Int; 4]>()
+  for column, (_, title) in listings {
+    for cells in cells_under(printed, title) {
+      sums.get_or_insert("{cells[0]} {cells[1]}", [0; 4])[column] += number(cells[4])
+    }
+  }
+
+  expect cells_under(printed, "FRAMES BY ARTIST").map(cells => cells.join(" ")).sorted()
+    == sums.map((who, counts) => "{who} {counts.map(count => "{count}").join(" ")}").sorted()
+}
+
+test "the printed report agrees with following each frame's links" (drawn: Episode) with scenarios {
+  scenarios.run(main, autostart: false, () => {
+    printed = report_for(drawn)
+    entries = drawn.entries()
+    expect entries_in(printed).map(each => each.text()).sorted()
+      == entries.filter(each => each.fate is not :finished).map(each => each.text()).sorted()
+    expect_department_totals(printed, entries)
+    expect_artist_totals(printed)
+    expect cells_under(printed, "CANCELED").map(cells => cells[0]).sorted()
+      == drawn.canceled().map(shot => "{shot.name}")
+    repeats = cells_under(printed, "REUSED")
+      .flat_map(cells => frames_in(cells[2]).map(frame => "{cells[0]} {cells[1]} {frame}"))
+    expect repeats == drawn.repeats()
   })
 }

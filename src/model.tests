@@ -1,0 +1,203 @@
+// A slow model of the whole report, which looks at one frame at a time. It shares no function with
+// the program, and has to stay that way.
+import ./episode { Department, Status }
+
+// There are few names and frames, so that pieces, rows and links often meet.
+pub type Name = a | b | c | d
+pub type Artist = ana | bo
+pub type Start = Int where 0 <= it <= 9
+pub type Extra = Int where 0 <= it <= 6
+pub type Offset = Int where -3 <= it <= 3
+pub type Spare = Int where 0 <= it <= 2
+
+// No chain of links and spare frames goes beyond these.
+const lowest = -15
+const highest = 30
+
+pub data Clip { name: Name, first: Start, extra: Extra }
+pub data Row { clip: Clip, department: Department, artist: Artist?, status: Status }
+pub data Link { source: Name, offset: Offset, is_other: Bool }
+pub type Cut = List<Clip> where 1 <= it.size <= 6
+
+pub data Episode {
+  cut: Cut,
+  rows: [Row?; 14],
+  links: [Link?; 4],  // one for each name
+  spare: Spare,
+  are_owed: Bool,
+}
+
+// A frame, in the name and numbers that its links lead to.
+data Drawing { shot: Name, frame: Int }
+
+fn Clip.last(self) -> Int { @first + @extra }
+
+fn Row.who(self) -> Text { @artist?.name else "(unassigned)" }
+
+fn Episode.tracker(self) -> List<Row> { @rows.filter_map(row => row) }
+
+// Only a link to an earlier name holds outside the edit, so there's never a circle to refuse.
+fn Link.holds_elsewhere(self, name: Name) -> Bool { not @is_other and Int(@source) < Int(name) }
+
+fn Episode.in_tracker(self, name: Name, frame: Int) -> Drawing {
+  if @links[Int(name)] is some(link) and link.holds_elsewhere(name) {
+    return @in_tracker(link.source, frame + link.offset)
+  }
+
+  Drawing { shot: name, frame }
+}
+
+fn Episode.in_edit(self, name: Name, frame: Int) -> Drawing {
+  link = @links[Int(name)] else return Drawing { shot: name, frame }
+  @in_tracker(link.source, frame + link.offset)
+}
+
+pub fn Episode.edit_file(self) -> Text {
+  "shot,first,last\n" + @cut.map(clip => "{clip.name.name},{clip.first},{clip.last()}\n").join("")
+}
+
+pub fn Episode.tracker_file(self) -> Text {
+  var text = "shot,first,last,department,artist,status\n"
+  for row in @tracker() {
+    text.add("{row.clip.name.name},{row.clip.first},{row.clip.last()},")
+    text.add("{row.department.name},{row.artist?.name else ""},{row.status.name}\n")
+  }
+
+  text
+}
+
+pub fn Episode.links_file(self) -> Text {
+  var text = "shot,source,offset,elsewhere\n"
+  for name in Name.all {
+    link = @links[Int(name)] else continue
+    is_used =
+      @tracker().any(row => row.clip.name == name) or @links.any(each => each?.source == name)
+    elsewhere = if not link.holds_elsewhere(name) { "other" } else if is_used { "same" } else { "" }
+    text.add("{name.name},{link.source.name},{link.offset},{elsewhere}\n")
+  }
+
+  text
+}
+
+pub fn Episode.options(self) -> Text {
+  "--handles {@spare}" + if @are_owed { " --owe-handles" } else { "" }
+}
+
+// Returns the piece's own number for a drawing that's at most `reach` frames beyond its ends.
+fn Episode.number_in_piece(self, clip: Clip, drawing: Drawing, reach: Int) -> Int? {
+  for frame in clip.first - reach..=clip.last() + reach {
+    if @in_edit(clip.name, frame) == drawing { return frame }
+  }
+
+  none
+}
+
+fn Episode.shows(self, drawing: Drawing, reach: Int) -> Bool {
+  @cut.any(clip => @number_in_piece(clip, drawing, reach) is not none)
+}
+
+fn Episode.owed_spare(self) -> Int {
+  if @are_owed { @spare } else { 0 }
+}
+
+// Returns the department's rows that have the drawing, each with its own number for it.
+fn Episode.rows_with(self, department: Department, drawing: Drawing) -> List<(Row, Int)> {
+  var found = List<(Row, Int)>()
+  for drawn in @rows {
+    row = drawn else continue
+    if row.department != department { continue }
+    for frame in row.clip.first..=row.clip.last() {
+      if @in_tracker(row.clip.name, frame) == drawing { found.push((row, frame)) }
+    }
+  }
+
+  found
+}
+
+pub fn Episode.canceled(self) -> List<Name> {
+  Name.all.filter(shot => {
+    @tracker().any(row => @in_tracker(row.clip.name, 0).shot == shot)
+      and @cut.all(clip => @in_edit(clip.name, 0).shot != shot)
+  })
+}
+
+// These are in the order of the columns of totals.
+pub type Fate = finished | new_work | scheduled | stop | wasted
+
+// What the report has to say of one frame. New work has no artist or note here.
+pub data Entry {
+  fate: Fate,
+  department: Text,
+  artist: Text = "",
+  name: Text,
+  frame: Int,
+  note: Text = "",
+}
+
+pub fn Entry.text(self) -> Text {
+  "{@fate.name} {@department} {@artist} {@name} {@frame} {@note}"
+}
+
+fn under_row(fate: Fate, held: (Row, Int), note: Str) -> Entry {
+  (row, frame) = held
+  department = row.department.name
+  Entry { fate, department, artist: row.who(), name: row.clip.name.name, frame, note }
+}
+
+fn Episode.entries_for(self, department: Department, drawing: Drawing) -> List<Entry> {
+  rows = @rows_with(department, drawing)
+  done = rows.filter(held => held.0.status is :finished)
+  open =
+    rows.filter(held => held.0.status is :ongoing) + rows.filter(held => held.0.status is :planned)
+  if not @shows(drawing, @spare) {
+    if rows.is_empty() { return [] }
+    note = if @canceled().has(drawing.shot) { "shot canceled" } else { "not in the edit" }
+    return done.first_items(1).map(held => under_row(:wasted, held, note))
+      + open.map(held => under_row(:stop, held, note))
+  }
+
+  var entries = List<Entry>()
+  for at, held in open {
+    if done.size > 0 {
+      entries.push(under_row(:stop, held, "already finished"))
+    } else if at > 0 {
+      entries.push(under_row(:stop, held, "scheduled twice"))
+    }
+  }
+
+  if not @shows(drawing, @owed_spare()) { return entries }
+  if done.is_empty() and open.first() is some(held) {
+    return entries + [under_row(:scheduled, held, held.0.status.name)]
+  }
+
+  fate = if done.is_empty() { Fate.new_work } else { Fate.finished }
+  entries
+    + [Entry { fate, department: department.name, name: drawing.shot.name, frame: drawing.frame }]
+}
+
+pub fn Episode.entries(self) -> List<Entry> {
+  var entries = List<Entry>()
+  for department in Department.all {
+    for shot in Name.all {
+      for frame in lowest..=highest {
+        entries.append(@entries_for(department, Drawing { shot, frame }))
+      }
+    }
+  }
+
+  entries
+}
+
+// Returns the piece, name and frame of each showing of a drawing but its first.
+pub fn Episode.repeats(self) -> List<Text> {
+  var shown = Set<Drawing>(), repeats = List<Text>()
+  for at, clip in @cut {
+    for frame in clip.first..=clip.last() {
+      if not shown.add(@in_edit(clip.name, frame)) {
+        repeats.push("{at + 1} {clip.name.name} {frame}")
+      }
+    }
+  }
+
+  repeats
+}
