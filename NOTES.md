@@ -15,6 +15,9 @@ SPEC.md is a brief, so these were decided without the owner.
 - **Who gets new work?** The artist whose frames in that shot and department are nearest.
 - **Is unfinished work on finished frames a retake?** It's taken as work done twice, and listed to
   stop. For a retake, change the status of the finished row.
+- **What if one artist has the same frames in two unfinished rows?** Under the same shot name, the
+  second row isn't listed to stop, since that would read as "go on" and "stop" at once. So the report
+  doesn't point out such a row. Two unassigned rows are treated the same way.
 
 ## Rules that must always hold
 1. Every frame in the edit is either finished or owed for each department, and never both.
@@ -24,6 +27,7 @@ SPEC.md is a brief, so these were decided without the owner.
 5. A frame that the edit shows, or a spare frame beside it, is never called wasted or cut.
 6. Nobody is left drawing frames that the edit has dropped.
 7. A row that can't be understood stops the run. It's never skipped or guessed at.
+8. Nobody is told to stop a frame that they're scheduled for under the same name.
 
 ## Other rules
 - Names of shots and artists match whatever their case, but accents count. A name is printed as it
@@ -36,7 +40,8 @@ SPEC.md is a brief, so these were decided without the owner.
   to them.
 - A shot whose drawings are reused isn't canceled, even if its own name has left the edit.
 - Where unfinished rows overlap, an ongoing one keeps the frames before a planned one, and then the
-  earlier row. The others are told to stop. A wasted frame is counted for the first row that has it.
+  earlier row. The others are told to stop, unless they have its artist and shot name. A wasted
+  frame is counted for the first row that has it.
 - Unfinished work on spare frames is left to go on, and isn't listed unless they're owed or another
   row has them.
 - New work halfway between two artists goes to the one before it. It's unassigned if the department

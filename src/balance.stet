@@ -1,5 +1,5 @@
 // Squares the frames that one shot needs with one department's work on it.
-import ./episode { Work }
+import ./episode { Label, Work }
 import ./frames { FrameSet }
 
 // The frames of a shot that have to be finished, and those that are worth having.
@@ -59,10 +59,22 @@ fn parts_of(frames: FrameSet, rows: [Work]) -> List<Job> {
   rows.map(row => Job { work: row, frames: FrameSet.of([row.piece.span]).within(frames) })
 }
 
+fn frames_by_label(jobs: [Job]) -> Map<Label, FrameSet> {
+  var held = Map<Label, FrameSet>()
+  for job in jobs {
+    held.get_or_insert(job.work.label(), FrameSet.of([])).add_all(job.frames)
+  }
+
+  held
+}
+
 // Returns the part of `frames` that each row loses to an earlier one when they're shared out.
+// A row loses nothing to one that looks alike, or its artist would be told to go on and to stop.
 fn lost_parts(frames: FrameSet, rows: [Work]) -> List<Job> {
-  share_out(frames, rows).map(job => {
-    lost = job.frames.gaps_in(job.work.piece.span).within(frames)
+  shares = share_out(frames, rows)
+  held = frames_by_label(shares)
+  shares.map(job => {
+    lost = held[job.work.label()].gaps_in(job.work.piece.span).within(frames)
     Job { work: job.work, frames: lost }
   })
 }

@@ -22,3 +22,9 @@ pub fn Piece.as_written(self, span: Span) -> Span { span.shifted(-@offset) }
 
 // One row of the tracker. The artist is empty if nobody is assigned.
 pub data Work { piece: Piece, department: Department, artist: Text, status: Status }
+
+// The report lists a row's frames under its artist and its name for the shot. Two rows of a
+// department that share those look alike there.
+pub data Label { artist: Text, name: Text }
+
+pub fn Work.label(self) -> Label { Label { artist: @artist, name: @piece.name } }

@@ -68,6 +68,14 @@ test "each reason to stop is given" with scenarios {
   })
 }
 
+test "an artist with the same frames in two rows isn't told to stop them" with scenarios {
+  tracker = "a,color,Bo,1,15,wip\na,color,Bo,1,15,wip\na,color,Bo,11,20,todo\na,color,Cy,1,5,todo"
+  with_files("a,1,20", tracker, () => {
+    expect rows_under("OWED") == ["color Bo a 1-15 15 ongoing", "color Bo a 16-20 5 planned"]
+    expect rows_under("NO LONGER") == ["color Cy a 1-5 5 scheduled twice"]
+  })
+}
+
 test "bad input is refused, and no report is printed" with scenarios {
   with_files("a,1,20\na,9,2", "", () => {
     expect run_command("edit.csv tracker.csv")
@@ -228,5 +236,14 @@ test "the printed report agrees with following each frame's links" (drawn: Episo
     repeats = cells_under(printed, "REUSED")
       .flat_map(cells => frames_in(cells[2]).map(frame => "{cells[0]} {cells[1]} {frame}"))
     expect repeats == drawn.repeats()
+  })
+}
+
+test "nobody is told both to go on with a frame and to stop it" (drawn: Episode) with scenarios {
+  scenarios.run(main, autostart: false, () => {
+    entries = entries_in(report_for(drawn)).map(each => Entry { ..each, note: "" })
+    for entry in entries.filter(each => each.fate is :scheduled) {
+      expect not entries.has(Entry { ..entry, fate: :stop })
+    }
   })
 }

@@ -157,10 +157,10 @@ fn Episode.entries_for(self, department: Department, drawing: Drawing) -> List<E
   }
 
   var entries = List<Entry>()
-  for at, held in open {
+  for held in open {
     if done.size > 0 {
       entries.push(under_row(:stop, held, "already finished"))
-    } else if at > 0 {
+    } else if held.0.who() != open[0].0.who() or held.0.clip.name != open[0].0.clip.name {
       entries.push(under_row(:stop, held, "scheduled twice"))
     }
   }
