@@ -4,7 +4,7 @@ import ./assign
 import ./balance { Job }
 import ./episode { Department, Piece }
 import ./frames { Span }
-import ./plan { Plan }
+import ./plan { Handles, Plan }
 
 pub table Kind | title: Str {
   new_work     | "NEW WORK"
@@ -38,17 +38,18 @@ fn from_jobs(kind: Kind, jobs: [Job], why: Str?) -> List<Finding> {
   }))
 }
 
-// Says where the edit shows new frames under another name or other numbers.
-fn other_names(span: Span, linked: [Piece]) -> Text {
+// Says where the edit needs new frames under another name or other numbers.
+fn other_names(span: Span, linked: [Piece], handles: Handles) -> Text {
   places = linked.filter_map(piece => {
-    "{piece.name} {piece.as_written(try piece.span.shared_with(span))}"
+    needed = try piece.span.widened(handles.owed_count()).shared_with(span)
+    "{piece.name} {piece.as_written(needed)}"
   })
 
   if places.is_empty() { "" } else { ", for {Set.of(places).keys().join(", ")}" }
 }
 
 // They're in order of department and artist, and then of each shot's first place in the edit.
-pub fn list(cut: [Piece], plan: Plan) -> List<Finding> {
+pub fn list(cut: [Piece], plan: Plan, handles: Handles) -> List<Finding> {
   canceled = Set.of(plan.canceled)
   linked = cut.filter(piece => piece.is_linked()).group_by(piece => piece.shot)
   var found = List<Finding>()
@@ -60,7 +61,8 @@ pub fn list(cut: [Piece], plan: Plan) -> List<Finding> {
         artist: each.artist,
         shot: account.shot,
         span: each.span,
-        why: each.placement.text + other_names(each.span, linked.get(account.shot) else []),
+        why: each.placement.text
+          + other_names(each.span, linked.get(account.shot) else [], handles),
       })
     }
 

@@ -17,6 +17,10 @@ pub fn Span.shifted(self, offset: Int) -> Span {
   Span { first: @first + offset, last: @last + offset }
 }
 
+pub fn Span.widened(self, reach: Size) -> Span {
+  Span { first: @first - reach, last: @last + reach }
+}
+
 pub Span is Shown {
   fn text(self) -> Text {
     if @first == @last { return "{@first}" }

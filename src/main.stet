@@ -55,7 +55,7 @@ fn compare(options: Options) -> Text {
   handles = Handles { count: options.handles, are_owed: options.owe_handles }
   squared = Plan(cut, tracker, handles)
   report.of_work(cut, tracker, squared, handles)
-    + report.of_moves(cut, earlier, source, squared)
+    + report.of_moves(cut, earlier, source, squared, handles)
     + report.of_repeats(cut)
     + report.of_links(cut)
 }

@@ -1,7 +1,7 @@
 // These tests run the real main on a simulated machine.
 import server/scenarios { CommandResult, run_command, write_file }
 import ./episode { Department }
-import ./model { Entry, Episode, Fate }
+import ./model { Entry, Episode, Fate, Name }
 
 const example_edit: [u8] = embed "../example/edit.csv"
 const example_tracker: [u8] = embed "../example/tracker.csv"
@@ -152,6 +152,21 @@ test "a move is listed, and changes no work" with scenarios {
   })
 }
 
+test "a piece whose spare frames are new work hasn't merely moved" with scenarios {
+  tracker = Department.all
+    .map(step => "a,{step.name},Ana,1,60,done\nb,{step.name},Ana,1,20,done\n")
+    .join("")
+  with_files("c,1,10\na,5,50", tracker, () => {
+    link("c,b,10,")
+    options = "--links links.csv --handles 2"
+    expect rows_under("MOVED", options) == ["2 1 c 1-10 (the start) merely moved"]
+    expect rows_under("MOVED", "{options} --owe-handles")
+      == ["2 1 c 1-10 (the start) has new work too"]
+    expect rows_under("NEW", "{options} --owe-handles")[0]
+      == "layout Ana b 21-22 2 extend the tail, for c 11-12"
+  })
+}
+
 test "a split with no link isn't paired, but is pointed out" with scenarios {
   with_files("sh1A,1,20", "sh1,layout,Ana,1,20,done", () => {
     expect rows_under("CANCELED") == ["sh1"]
@@ -244,6 +259,41 @@ test "nobody is told both to go on with a frame and to stop it" (drawn: Episode)
     entries = entries_in(report_for(drawn)).map(each => Entry { ..each, note: "" })
     for entry in entries.filter(each => each.fate is :scheduled) {
       expect not entries.has(Entry { ..entry, fate: :stop })
+    }
+  })
+}
+
+test "new work says what the edit calls its frames" (drawn: Episode) with scenarios {
+  scenarios.run(main, autostart: false, () => {
+    for cells in cells_under(report_for(drawn), "NEW") {
+      var noted = Set<Text>()
+      if cells[5].cut_text(", for ").1 is some(places) {
+        for place in places.split_text(", ") {
+          (name, some(frames)) = place.cut(' ') else panic("a name and its frames")
+          noted.extend(frames_in(frames).map(frame => "{name} {frame}"))
+        }
+      }
+
+      shot = Name.from_name(cells[2]) else panic("a shot")
+      expect noted == drawn.other_names(shot, frames_in(cells[3]))
+    }
+  })
+}
+
+test "a piece has merely moved only if it has no new work" (drawn: Episode) with scenarios {
+  scenarios.run(main, autostart: false, () => {
+    alike = drawn.tracked_alike()
+    for cells in cells_under(report_for(alike), "MOVED") {
+      [_, now, name, frames, follows, note] = cells else panic("six cells")
+      clip = alike.cut[number(now) - 1]
+      expect name == clip.name.name
+      expect frames_in(frames) == List.filled_by(clip.extra + 1, at => clip.first + at)
+      expect follows == (alike.cut.get(number(now) - 2)?.name.name else "(the start)")
+      if alike.has_new_work(clip) {
+        expect note == "has new work too"
+      } else {
+        expect note == "merely moved"
+      }
     }
   })
 }

@@ -201,3 +201,31 @@ pub fn Episode.repeats(self) -> List<Text> {
 
   repeats
 }
+
+// Whether the piece needs a frame that some department has no row for.
+pub fn Episode.has_new_work(self, clip: Clip) -> Bool {
+  for frame in clip.first - @owed_spare()..=clip.last() + @owed_spare() {
+    drawing = @in_edit(clip.name, frame)
+    if Department.all.any(department => @rows_with(department, drawing).is_empty()) { return true }
+  }
+
+  false
+}
+
+// Gives every department the first four rows, since few pieces would have no new work otherwise.
+pub fn Episode.tracked_alike(self) -> Episode {
+  var rows = @rows
+  for at in 0..12 {
+    rows[at] = @rows[at % 4].map(row => Row { ..row, department: Department.all[at / 4] })
+  }
+
+  Episode { ..self, rows }
+}
+
+// Returns the names and numbers that linked pieces have for some frames of `shot`.
+pub fn Episode.other_names(self, shot: Name, frames: [Int]) -> Set<Text> {
+  linked = @cut.filter(clip => @in_edit(clip.name, 0) != Drawing { shot: clip.name, frame: 0 })
+  Set.of(linked.flat_map(clip => frames.filter_map(frame => {
+    "{clip.name.name} {try @number_in_piece(clip, Drawing { shot, frame }, @owed_spare())}"
+  })))
+}

@@ -8,6 +8,10 @@ pub type HandleCount = Int where 0 <= it <= 2_147_483_647  // As far as frame nu
 // The spare frames at each end of a piece.
 pub data Handles { count: HandleCount, are_owed: Bool = false }
 
+pub fn Handles.owed_count(self) -> HandleCount {
+  if @are_owed { @count } else { 0 }
+}
+
 pub data Account { shot: Text, department: Department }
 
 pub data Plan {
@@ -72,10 +76,7 @@ fn frames_near(pieces: [Piece], reach: HandleCount) -> FrameSet {
       == any piece in pieces { piece.span.first - reach <= frame <= piece.span.last + reach }
   }
 
-  FrameSet.of(pieces.map(piece => Span {
-    first: piece.span.first - reach,
-    last: piece.span.last + reach,
-  }))
+  FrameSet.of(pieces.map(piece => piece.span.widened(reach)))
 }
 
 // `pieces` and `rows` are those of the account's shot.
@@ -86,7 +87,7 @@ fn square_account(pieces: [Piece], rows: [Work], handles: Handles, account: Acco
   claim every frame: Int { is_squared(pieces, rows, handles, account, result, frame) }
 
   demand = Demand {
-    needed: frames_near(pieces, if handles.are_owed { handles.count } else { 0 }),
+    needed: frames_near(pieces, handles.owed_count()),
     kept: frames_near(pieces, handles.count),
   }
 

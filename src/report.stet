@@ -95,22 +95,23 @@ fn shot_changes(cut: [Piece], tracker: [Work], plan: Plan) -> Text {
 }
 
 pub fn of_work(cut: [Piece], tracker: [Work], plan: Plan, handles: Handles) -> Text {
-  found = findings.list(cut, plan)
+  found = findings.list(cut, plan, handles)
   var text = introduction(cut, handles) + by_department(plan, found) + by_artist(found)
   text.add(shot_changes(cut, tracker, plan))
   for kind in Kind.all { text.add(details(kind, found)) }
   text
 }
 
-fn has_new_work(plan: Plan, piece: Piece) -> Bool {
+fn has_new_work(plan: Plan, piece: Piece, handles: Handles) -> Bool {
+  needed = FrameSet.of([piece.span.widened(handles.owed_count())])
   Department.all.any(department => {
     new_work = plan.balances[Account { shot: piece.shot, department }].new_work
-    not FrameSet.of([piece.span]).within(new_work).is_empty()
+    not needed.within(new_work).is_empty()
   })
 }
 
 // `source` says where the `earlier` order came from.
-pub fn of_moves(cut: [Piece], earlier: [Piece], source: Str, plan: Plan) -> Text {
+pub fn of_moves(cut: [Piece], earlier: [Piece], source: Str, plan: Plan, handles: Handles) -> Text {
   rows: List<List<Text>> = order.moves(earlier, cut).map(move => {
     piece = cut[move.now]
     [
@@ -119,7 +120,7 @@ pub fn of_moves(cut: [Piece], earlier: [Piece], source: Str, plan: Plan) -> Text
       piece.name,
       "{piece.as_written(piece.span)}",
       cut.get(move.now - 1)?.name else "(the start)",
-      if has_new_work(plan, piece) { "has new work too" } else { "merely moved" },
+      if has_new_work(plan, piece, handles) { "has new work too" } else { "merely moved" },
     ]
   })
 
