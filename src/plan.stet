@@ -30,10 +30,19 @@ pub spec fn is_needed(cut: [Piece], handles: Handles, shot: Str, frame: Int) -> 
   is_near(cut, shot, frame, if handles.are_owed { handles.count } else { 0 })
 }
 
+pub spec fn belongs_to(row: Work, account: Account) -> Bool {
+  row.piece.shot == account.shot and row.department == account.department
+}
+
+// Whether `rows` are all of the tracker's rows for the account, and no others.
+pub spec fn are_rows_of(rows: [Work], tracker: [Work], account: Account) -> Bool {
+  (every row in rows { tracker.has(row) and belongs_to(row, account) }) and every row in tracker {
+    if belongs_to(row, account) { rows.has(row) }
+  }
+}
+
 spec fn is_about(row: Work, account: Account, frame: Int) -> Bool {
-  row.piece.shot == account.shot
-    and row.department == account.department
-    and row.piece.span.first <= frame <= row.piece.span.last
+  belongs_to(row, account) and row.piece.span.first <= frame <= row.piece.span.last
 }
 
 pub spec fn is_finished(tracker: [Work], account: Account, frame: Int) -> Bool {
@@ -85,6 +94,7 @@ fn square_account(pieces: [Piece], rows: [Work], handles: Handles, account: Acco
     every row in rows { row.piece.shot == account.shot }
 
   claim every frame: Int { is_squared(pieces, rows, handles, account, result, frame) }
+  claim are_rows_of(result.rows, rows, account)
 
   demand = Demand {
     needed: frames_near(pieces, handles.owed_count()),
@@ -134,6 +144,8 @@ pub fn Plan.new(cut: [Piece], tracker: [Work], handles: Handles) -> Plan {
     every frame: Int { is_squared(cut, tracker, handles, account, found, frame) }
   }
 
+  claim every account, found in result.balances { are_rows_of(found.rows, tracker, account) }
+
   claim every shot: Text {
     result.canceled.has(shot)
       == (tracker.any(row => row.piece.shot == shot) and not cut.any(piece => piece.shot == shot))
@@ -161,6 +173,7 @@ pub fn Plan.new(cut: [Piece], tracker: [Work], handles: Handles) -> Plan {
   var balances = Map<Account, Balance>()
   for at, account in accounts {
     invariant every each in accounts[..at] { balances.has(each) }
+    invariant every each, found in balances { are_rows_of(found.rows, tracker, each) }
     invariant every each, found in balances {
       every frame: Int { is_squared(cut, tracker, handles, each, found, frame) }
     }
@@ -171,6 +184,7 @@ pub fn Plan.new(cut: [Piece], tracker: [Work], handles: Handles) -> Plan {
     prove rows == tracker.filter(row => row.piece.shot == account.shot)
     squared = square_account(pieces, rows, handles, account)
     proof other_shots_are_ignored(cut, tracker, handles, account, squared)
+    prove are_rows_of(squared.rows, tracker, account)
     balances[account] = squared
   }
 
