@@ -22,10 +22,33 @@ table placement_of(has_rows: Bool, follows_work: Bool, precedes_work: Bool) -> P
   true  | false | false => :apart
 }
 
+// This is 0 or less if the row has some of the frames.
+pub spec fn distance(span: Span, row: Work) -> Int {
+  max(row.piece.span.first - span.last, span.first - row.piece.span.last)
+}
+
+// Whether no artist has a row nearer to the span. It's only blank if no row has an artist.
+pub spec fn is_nearest(artist: Str, span: Span, rows: [Work]) -> Bool {
+  if artist.is_empty() {
+    return every row in rows { row.artist.is_empty() }
+  }
+
+  any own in rows {
+    own.artist == artist and every row in rows {
+      row.artist.is_empty() or distance(span, own) <= distance(span, row)
+    }
+  }
+}
+
 // Gives each span of `new_work` to the artist of the nearest row, or of the one before it in a tie.
 // `rows` are one department's rows for the shot, and have none of those frames.
 pub fn assign(new_work: FrameSet, rows: [Work]) -> List<Assignment> {
+  proved require every span in new_work.spans {
+    every row in rows { distance(span, row) > 0 }
+  }
+
   claim result.map(each => each.span) == new_work.spans
+  claim every each in result { is_nearest(each.artist, each.span, rows) }
 
   ends = Set.of(rows.map(row => row.piece.span.last))
   starts = Set.of(rows.map(row => row.piece.span.first))

@@ -25,6 +25,7 @@ pub type Balance {
   claim every job in @wasted { @rows.has(job.work) and job.work.status is :finished }
   claim are_open(@scheduled, @rows) and are_open(@dropped, @rows)
   claim are_open(@redone, @rows) and are_open(@doubled, @rows)
+  claim every frame: Int { not (@new_work.has(frame) and is_tracked(@rows, frame)) }
   // "Already finished" and "scheduled twice" are true.
   claim every job in @redone {
     every frame: Int {

@@ -45,7 +45,7 @@ fn by_department(plan: Plan, found: [Finding]) -> Text {
       if account.department == department { finished += balance.finished.count() }
     }
 
-    own = found.filter(each => each.department == department)
+    own = found.filter(each => each.account.department == department)
     owed = own.filter(each => each.kind is :new_work | :scheduled).sum(each => each.span.count())
     start: List<Text> = [department.name, "{finished + owed}", "{finished}"]
     start + totals(own)
@@ -59,7 +59,7 @@ fn by_department(plan: Plan, found: [Finding]) -> Text {
 }
 
 fn by_artist(found: [Finding]) -> Text {
-  rows = found.group_by(each => (each.department, each.artist)).map((key, own) => {
+  rows = found.group_by(each => (each.account.department, each.artist)).map((key, own) => {
     start: List<Text> = [key.0.name, artist_text(key.1)]
     start + totals(own)
   })
@@ -73,10 +73,10 @@ fn by_artist(found: [Finding]) -> Text {
 
 fn details(kind: Kind, found: [Finding]) -> Text {
   rows: List<List<Text>> = found.filter(each => each.kind == kind).map(each => [
-    each.department.name,
+    each.account.department.name,
     artist_text(each.artist),
-    each.shot,
-    "{each.span}",
+    each.name,
+    "{each.written}",
     "{each.span.count()}",
     each.why,
   ])
