@@ -12,24 +12,105 @@ data Origin { shot: Text, offset: Int }
 
 pub type Pairing { in_edit: Map<Text, Origin>, in_tracker: Map<Text, Origin> }
 
-pub fn Pairing.unlinked() -> Pairing { Pairing { in_edit: Map(), in_tracker: Map() } }
+// Frame n of `name` is frame n + `offset_for` of `shot_for`.
+spec fn shot_for(origins: Map<Text, Origin>, name: Str) -> Str {
+  if origins.get(name) is some(origin) { origin.shot } else { name }
+}
+
+spec fn offset_for(origins: Map<Text, Origin>, name: Str) -> Int {
+  if origins.get(name) is some(origin) { origin.offset } else { 0 }
+}
+
+// Whether both ends of the link lead to the same drawings. Its source is looked up in `sources`.
+spec fn obeys(origins: Map<Text, Origin>, sources: Map<Text, Origin>, link: Link) -> Bool {
+  shot_for(origins, link.shot) == shot_for(sources, link.source)
+    and offset_for(origins, link.shot) == link.offset + offset_for(sources, link.source)
+}
+
+// Whether every link holds where it applies, and any other name stands for itself.
+pub spec fn Pairing.follows(self, links: [Link]) -> Bool {
+  (every link in links { obeys(@in_edit, @in_tracker, link) })
+    and (every link in links {
+      link.elsewhere == :other or obeys(@in_tracker, @in_tracker, link)
+    })
+    and (every name, _ in @in_edit {
+      any link in links { link.shot == name }
+    })
+    and every name, _ in @in_tracker {
+      any link in links { link.shot == name and link.elsewhere != :other }
+    }
+}
+
+spec fn is_placed(origins: Map<Text, Origin>, piece: Piece, placed: Piece) -> Bool {
+  placed.name == piece.name
+    and placed.shot == shot_for(origins, piece.name)
+    and placed.offset == offset_for(origins, piece.name)
+    and placed.span.first == piece.span.first + placed.offset
+    and placed.span.last == piece.span.last + placed.offset
+}
+
+pub spec fn Pairing.is_placed_in_edit(self, piece: Piece, placed: Piece) -> Bool {
+  is_placed(@in_edit, piece, placed)
+}
+
+pub spec fn Pairing.is_placed_elsewhere(self, piece: Piece, placed: Piece) -> Bool {
+  is_placed(@in_tracker, piece, placed)
+}
+
+pub fn Pairing.unlinked() -> Pairing {
+  claim result.follows([])
+
+  Pairing { in_edit: Map(), in_tracker: Map() }
+}
 
 pub fn Pairing.new(links: [Link], tracker: [Work]) -> Pairing {
+  claim if succeeds { result.follows(links) }
+
   // A link from a shot to itself, with no offset, only says what's true without it.
   moving = links.filter(link => link.shot != link.source or link.offset != 0)
   refuse_repeats(links)
   refuse_ambiguity(moving, tracker)
   in_tracker = follow_all(moving.filter(link => link.elsewhere != :other))
   in_edit = Map.of(moving, link => (link.shot, through(link, origin_of(in_tracker, link.source))))
+  prove moving.all_distinct(link => link.shot)
+  prove every name, _ in in_edit {
+    any link in moving { link.shot == name }
+  }
+
+  prove every name, _ in in_tracker {
+    any link in moving { link.shot == name and link.elsewhere != :other }
+  }
+
+  prove every link in moving { obeys(in_edit, in_tracker, link) }
+  prove every link in moving {
+    link.elsewhere == :other or obeys(in_tracker, in_tracker, link)
+  }
+
+  prove every link in links {
+    moving.has(link)
+      or (link.shot == link.source
+        and link.offset == 0
+        and not in_edit.has(link.shot)
+        and not in_tracker.has(link.shot))
+  }
+
   Pairing { in_edit, in_tracker }
 }
 
-pub fn Pairing.place_in_edit(self, piece: Piece) -> Piece { place(@in_edit, piece) }
+pub fn Pairing.place_in_edit(self, piece: Piece) -> Piece {
+  claim @is_placed_in_edit(piece, result)
 
-pub fn Pairing.place_elsewhere(self, piece: Piece) -> Piece { place(@in_tracker, piece) }
+  place(@in_edit, piece)
+}
+
+pub fn Pairing.place_elsewhere(self, piece: Piece) -> Piece {
+  claim @is_placed_elsewhere(piece, result)
+
+  place(@in_tracker, piece)
+}
 
 fn place(origins: Map<Text, Origin>, piece: Piece) -> Piece {
-  origin = origin_of(origins, piece.shot)
+  origin = origin_of(origins, piece.name)
   Piece {
     ..piece,
     shot: origin.shot,
@@ -47,8 +128,13 @@ fn through(link: Link, source: Origin) -> Origin {
 }
 
 fn refuse_repeats(links: [Link]) {
+  claim succeeds == links.all_distinct(link => link.shot)
+
   var seen = Set<Text>()
-  for link in links {
+  for at, link in links {
+    invariant every name: Text { seen.has(name) == links[..at].any(each => each.shot == name) }
+    invariant links[..at].all_distinct(each => each.shot)
+
     if not seen.add(link.shot) {
       fail Problem { line: link.line, message: "{link.shot} is linked twice" }
     }
@@ -70,24 +156,95 @@ fn refuse_ambiguity(links: [Link], tracker: [Work]) {
   }
 }
 
+// Whether the end of this name's chain of links is known.
+spec fn is_settled(origins: Map<Text, Origin>, by_shot: Map<Text, Link>, name: Str) -> Bool {
+  origins.has(name) or not by_shot.has(name)
+}
+
+spec fn are_followed(origins: Map<Text, Origin>, by_shot: Map<Text, Link>) -> Bool {
+  every name, _ in origins {
+    by_shot.get(name) is some(link)
+      and is_settled(origins, by_shot, link.source)
+      and obeys(origins, origins, link)
+  }
+}
+
+// Whether each link leads to the next, and the last to `end`, through names that are all new.
+spec fn is_chain(
+  chain: [Link],
+  end: Str,
+  origins: Map<Text, Origin>,
+  by_shot: Map<Text, Link>,
+) -> Bool {
+  chain.all_distinct(link => link.shot)
+    and (every link in chain {
+      by_shot.get(link.shot) == link and not origins.has(link.shot)
+    })
+    and (every at in 1..chain.size { chain[at - 1].source == chain[at].shot })
+    and (chain.is_empty() or chain[chain.size - 1].source == end)
+}
+
+// Adds the origin of `start`, and of each name on the way there.
+fn follow(start: Str, by_shot: Map<Text, Link>, edit origins: Map<Text, Origin>) {
+  proved require every name, link in by_shot { link.shot == name }
+  proved require are_followed(origins, by_shot)
+
+  claim if succeeds {
+    are_followed(origins, by_shot) and is_settled(origins, by_shot, start)
+  }
+
+  claim every name, _ in old origins { origins.has(name) }
+
+  var chain = List<Link>(), visited = Set<Text>(), name = copy start
+  while not origins.has(name) and by_shot.get(name) is some(link) {
+    invariant is_chain(chain, name, origins, by_shot)
+    invariant every each in chain { visited.has(each.shot) }
+    invariant if chain.is_empty() { name == start } else { chain[0].shot == start }
+
+    if not visited.add(name) {
+      fail Problem { line: link.line, message: "the links from {name} lead back to it" }
+    }
+
+    chain.push(link)
+    name = link.source
+  }
+
+  for at, link in reverse chain {
+    invariant are_followed(origins, by_shot)
+    invariant every each, _ in old origins { origins.has(each) }
+    invariant every i, each in chain { origins.has(each.shot) == (i >= at) }
+
+    prove is_settled(origins, by_shot, link.source) by {
+      prove at + 1 == chain.size or chain[at + 1].shot == link.source
+    }
+
+    prove not is_settled(origins, by_shot, link.shot)
+    origins[link.shot] = through(link, origin_of(origins, link.source))
+  }
+}
+
 // Returns where each chain of links ends.
 fn follow_all(links: [Link]) -> Map<Text, Origin> {
+  proved require links.all_distinct(link => link.shot)
+
+  claim if succeeds {
+    every link in links { obeys(result, result, link) }
+  }
+
+  claim if succeeds {
+    every name, _ in result {
+      any link in links { link.shot == name }
+    }
+  }
+
   by_shot = Map.of(links, link => (link.shot, link))
-  var origins = Map<Text, Origin>(), visited = Set<Text>()
-  for start in links {
-    var chain = List<Link>(), name = start.shot
-    while not origins.has(name) and by_shot.get(name) is some(link) {
-      if not visited.add(name) {
-        fail Problem { line: link.line, message: "the links from {name} lead back to it" }
-      }
+  prove every link in links { by_shot.get(link.shot) == link }
+  var origins = Map<Text, Origin>()
+  for at, link in links {
+    invariant are_followed(origins, by_shot)
+    invariant every each in links[..at] { origins.has(each.shot) }
 
-      chain.push(link)
-      name = link.source
-    }
-
-    for link in reverse chain {
-      origins[link.shot] = through(link, origin_of(origins, link.source))
-    }
+    follow(link.shot, by_shot, edit origins)
   }
 
   origins
