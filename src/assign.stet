@@ -40,6 +40,13 @@ pub spec fn is_nearest(artist: Str, span: Span, rows: [Work]) -> Bool {
   }
 }
 
+pub proof fn order_of_rows_is_ignored(artist: Str, span: Span, rows: [Work], others: [Work]) {
+  require every row in rows { others.has(row) }, every row in others { rows.has(row) }
+  require is_nearest(artist, span, rows)
+
+  claim is_nearest(artist, span, others)
+}
+
 // Gives each span of `new_work` to the artist of the nearest row, or of the one before it in a tie.
 // `rows` are one department's rows for the shot, and have none of those frames.
 pub fn assign(new_work: FrameSet, rows: [Work]) -> List<Assignment> {

@@ -38,7 +38,11 @@ pub spec fn is_under(line: Finding, row: Work) -> Bool {
 }
 
 pub spec fn is_from(line: Finding, jobs: [Job]) -> Bool {
-  any job in jobs { is_under(line, job.work) and job.frames.spans.has(line.span) }
+  any job in jobs { is_line_of(line, job) }
+}
+
+pub spec fn is_line_of(line: Finding, job: Job) -> Bool {
+  is_under(line, job.work) and job.frames.spans.has(line.span)
 }
 
 // Whether one of the lines tells the row to stop this frame.
@@ -207,6 +211,28 @@ pub spec fn is_backed(line: Finding, balance: Balance, is_canceled: Bool) -> Boo
   }
 }
 
+pub proof fn lines_never_clash(
+  balance: Balance,
+  is_canceled: Bool,
+  go: Finding,
+  stop: Finding,
+  frame: Int,
+) {
+  require go.kind is :scheduled, is_backed(go, balance, is_canceled)
+  require stop.kind is :stop, is_backed(stop, balance, is_canceled)
+  require go.artist == stop.artist, go.name == stop.name
+
+  claim not (go.span.has(frame) and stop.span.has(frame))
+
+  prove every job: Job {
+    if is_line_of(go, job) and go.span.has(frame) { job.frames.has(frame) }
+  }
+
+  prove every job: Job {
+    if is_line_of(stop, job) and stop.span.has(frame) { job.frames.has(frame) }
+  }
+}
+
 // Whether the lines give each frame as often as the balance does.
 pub spec fn counts_agree(found: [Finding], account: Account, balance: Balance, frame: Int) -> Bool {
   times_found(found, :new_work, account, frame) == Int(balance.new_work.has(frame))
@@ -275,14 +301,17 @@ pub spec fn is_planned(line: Finding, plan: Plan) -> Bool {
     and is_backed(line, balance, plan.canceled.has(line.account.shot))
 }
 
+pub spec fn are_lines_of(found: [Finding], plan: Plan) -> Bool {
+  (every line in found { is_planned(line, plan) })
+    and (every account, balance in plan.balances {
+      every frame: Int { counts_agree(found, account, balance, frame) }
+    })
+    and every account, balance in plan.balances { has_every_stop(found, account, balance) }
+}
+
 // They're in order of department and artist, and then of each shot's first place in the edit.
 pub fn list(cut: [Piece], plan: Plan, handles: Handles) -> List<Finding> {
-  claim every line in result { is_planned(line, plan) }
-  claim every account, balance in plan.balances {
-    every frame: Int { counts_agree(result, account, balance, frame) }
-  }
-
-  claim every account, balance in plan.balances { has_every_stop(result, account, balance) }
+  claim are_lines_of(result, plan)
 
   canceled = Set.of(plan.canceled)
   linked = cut.filter(piece => piece.is_linked()).group_by(piece => piece.shot)

@@ -118,6 +118,14 @@ pub fn FrameSet.without(self, other: FrameSet) -> FrameSet {
   rest
 }
 
+pub fn FrameSet.overlaps(self, span: Span) -> Bool {
+  claim result == any frame: Int { span.has(frame) and @has(frame) }
+
+  shared = FrameSet.of([span]).within(self)
+  prove if shared.spans.first() is some(first) { shared.has(first.first) }
+  not shared.is_empty()
+}
+
 pub fn FrameSet.within(self, other: FrameSet) -> FrameSet {
   claim every frame: Int { result.has(frame) == (@has(frame) and other.has(frame)) }
 

@@ -1,8 +1,8 @@
 import cli
 import io
 import system
+import ./comparison { Comparison }
 import ./input
-import ./episode { Work }
 import ./order
 import ./pairing { Pairing }
 import ./plan { HandleCount, Handles, Plan }
@@ -43,21 +43,19 @@ fn compare(options: Options) -> Text {
     Pairing.unlinked()
   }
 
-  tracker = rows.map(row => Work { ..row, piece: pairing.place_elsewhere(row.piece) })
-  cut = pieces.map(piece => pairing.place_in_edit(piece))
+  handles = Handles { count: options.handles, are_owed: options.owe_handles }
+  compared = Comparison(pieces, rows, pairing, handles)
   (earlier, source) = if options.previous is some(file) {
     previous = load(file, bytes => input.parse_edit(bytes, edit shots))
     (previous.map(piece => pairing.place_elsewhere(piece)), "THE PREVIOUS EDIT")
   } else {
-    (order.of_tracker(tracker), "THE TRACKER'S ORDER")
+    (order.of_tracker(compared.tracker), "THE TRACKER'S ORDER")
   }
 
-  handles = Handles { count: options.handles, are_owed: options.owe_handles }
-  squared = Plan(cut, tracker, handles)
-  report.of_work(cut, tracker, squared, handles)
-    + report.of_moves(cut, earlier, source, squared, handles)
-    + report.of_repeats(cut)
-    + report.of_links(cut)
+  report.of_work(compared)
+    + report.of_moves(compared, earlier, source)
+    + report.of_repeats(compared.cut)
+    + report.of_links(compared.cut)
 }
 
 fn main() -> u8 {

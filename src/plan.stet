@@ -129,27 +129,31 @@ fn accounts_of(shots: [Text]) -> List<Account> {
   shots.flat_map(shot => Department.all.map(department => Account { shot, department }))
 }
 
-pub fn Plan.new(cut: [Piece], tracker: [Work], handles: Handles) -> Plan {
-  claim every piece in cut {
-    every department: Department {
-      result.balances.has(Account { shot: piece.shot, department })
-    }
+pub spec fn Plan.is_for(self, cut: [Piece], tracker: [Work], handles: Handles) -> Bool {
+  has_every_piece = every piece in cut {
+    every department: Department { @balances.has(Account { shot: piece.shot, department }) }
   }
 
-  claim every row in tracker {
-    result.balances.has(Account { shot: row.piece.shot, department: row.department })
+  has_every_row = every row in tracker {
+    @balances.has(Account { shot: row.piece.shot, department: row.department })
   }
 
-  claim every account, found in result.balances {
+  squares_every_frame = every account, found in @balances {
     every frame: Int { is_squared(cut, tracker, handles, account, found, frame) }
   }
 
-  claim every account, found in result.balances { are_rows_of(found.rows, tracker, account) }
+  keeps_rows = every account, found in @balances { are_rows_of(found.rows, tracker, account) }
 
-  claim every shot: Text {
-    result.canceled.has(shot)
+  cancels_exactly = every shot: Text {
+    @canceled.has(shot)
       == (tracker.any(row => row.piece.shot == shot) and not cut.any(piece => piece.shot == shot))
   }
+
+  has_every_piece and has_every_row and squares_every_frame and keeps_rows and cancels_exactly
+}
+
+pub fn Plan.new(cut: [Piece], tracker: [Work], handles: Handles) -> Plan {
+  claim result.is_for(cut, tracker, handles)
 
   pieces_by_shot = cut.group_by(piece => piece.shot)
   rows_by_shot = tracker.group_by(row => row.piece.shot)

@@ -1,8 +1,8 @@
 // Lays out the report for a terminal.
 import unicode
+import ./comparison { Comparison }
 import ./episode { Department, Piece, Work }
 import ./findings { Finding, Kind }
-import ./frames { FrameSet }
 import ./new_shots
 import ./order
 import ./plan { Account, Handles, Plan }
@@ -94,24 +94,17 @@ fn shot_changes(cut: [Piece], tracker: [Work], plan: Plan) -> Text {
     )
 }
 
-pub fn of_work(cut: [Piece], tracker: [Work], plan: Plan, handles: Handles) -> Text {
-  found = findings.list(cut, plan, handles)
-  var text = introduction(cut, handles) + by_department(plan, found) + by_artist(found)
-  text.add(shot_changes(cut, tracker, plan))
-  for kind in Kind.all { text.add(details(kind, found)) }
+pub fn of_work(compared: Comparison) -> Text {
+  var text = introduction(compared.cut, compared.handles)
+  text.add(by_department(compared.plan, compared.lines) + by_artist(compared.lines))
+  text.add(shot_changes(compared.cut, compared.tracker, compared.plan))
+  for kind in Kind.all { text.add(details(kind, compared.lines)) }
   text
 }
 
-fn has_new_work(plan: Plan, piece: Piece, handles: Handles) -> Bool {
-  needed = FrameSet.of([piece.span.widened(handles.owed_count())])
-  Department.all.any(department => {
-    new_work = plan.balances[Account { shot: piece.shot, department }].new_work
-    not needed.within(new_work).is_empty()
-  })
-}
-
 // `source` says where the `earlier` order came from.
-pub fn of_moves(cut: [Piece], earlier: [Piece], source: Str, plan: Plan, handles: Handles) -> Text {
+pub fn of_moves(compared: Comparison, earlier: [Piece], source: Str) -> Text {
+  cut = compared.cut
   rows: List<List<Text>> = order.moves(earlier, cut).map(move => {
     piece = cut[move.now]
     [
@@ -120,7 +113,7 @@ pub fn of_moves(cut: [Piece], earlier: [Piece], source: Str, plan: Plan, handles
       piece.name,
       "{piece.as_written(piece.span)}",
       cut.get(move.now - 1)?.name else "(the start)",
-      if has_new_work(plan, piece, handles) { "has new work too" } else { "merely moved" },
+      if compared.has_new_work(piece) { "has new work too" } else { "merely moved" },
     ]
   })
 

@@ -1,0 +1,73 @@
+// Takes the files' rows through the links and the plan to the report's lines.
+part rules
+
+import ./assign
+import ./balance { is_open, look_alike }
+import ./episode { Department, Piece, Work }
+import ./findings { Finding, is_line_of, is_under, stops, times_found }
+import ./frames { FrameSet }
+import ./pairing { Link, Pairing }
+import ./plan { Account, Handles, Plan, belongs_to, is_finished, is_near, is_needed, is_tracked }
+
+// What follows from these claims is in rules.stet.
+pub type Comparison {
+  pub readonly cut: List<Piece>,
+  pub readonly tracker: List<Work>,
+  pub readonly handles: Handles,
+  pub readonly plan: Plan,
+  pub readonly lines: List<Finding>,
+}
+  claim @plan.is_for(@cut, @tracker, @handles)
+  claim findings.are_lines_of(@lines, @plan)
+  claim names_agree(@tracker)
+
+// Whether each name means the same drawings in every row.
+spec fn names_agree(tracker: [Work]) -> Bool {
+  every a in tracker {
+    every b in tracker {
+      if a.piece.name == b.piece.name {
+        a.piece.shot == b.piece.shot and a.piece.offset == b.piece.offset
+      }
+    }
+  }
+}
+
+// `pieces` and `rows` are as their files give them.
+pub fn Comparison.new(
+  pieces: [Piece],
+  rows: [Work],
+  pairing: Pairing,
+  handles: Handles,
+) -> Comparison {
+  claim result.handles == handles
+  claim result.cut.size == pieces.size and result.tracker.size == rows.size
+  claim every at, piece in pieces { pairing.is_placed_in_edit(piece, result.cut[at]) }
+  claim every at, row in rows {
+    pairing.is_placed_elsewhere(row.piece, result.tracker[at].piece)
+      and Work { ..result.tracker[at], piece: row.piece } == row
+  }
+
+  tracker = rows.map(row => Work { ..row, piece: pairing.place_elsewhere(row.piece) })
+  cut = pieces.map(piece => pairing.place_in_edit(piece))
+  squared = Plan(cut, tracker, handles)
+  lines = findings.list(cut, squared, handles)
+  Comparison { cut, tracker, handles, plan: squared, lines }
+}
+
+// A piece of the edit that has moved is said to have merely moved unless this is true.
+pub fn Comparison.has_new_work(self, piece: Piece) -> Bool {
+  proved require @cut.has(piece)
+  spec spare = if @handles.are_owed { @handles.count } else { 0 }
+
+  claim result == any department: Department {
+    any frame: Int {
+      piece.span.first - spare <= frame <= piece.span.last + spare
+        and not is_tracked(@tracker, Account { shot: piece.shot, department }, frame)
+    }
+  }
+
+  needed = piece.span.widened(@handles.owed_count())
+  Department.all.any(department => {
+    @plan.balances[Account { shot: piece.shot, department }].new_work.overlaps(needed)
+  })
+}
