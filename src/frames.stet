@@ -59,7 +59,13 @@ pub fn FrameSet.of(spans: [Span]) -> FrameSet {
 
 pub fn FrameSet.is_empty(self) -> Bool { @spans.is_empty() }
 
-pub fn FrameSet.count(self) -> Int { @spans.sum(span => span.count()) }
+pub spec fn size_of(set: FrameSet) -> Int { set.spans.sum(span => span.last - span.first + 1) }
+
+pub fn FrameSet.count(self) -> Int {
+  claim result == size_of(self)
+
+  @spans.sum(span => span.count())
+}
 
 pub fn FrameSet.add(edit self, span: Span) {
   claim every frame: Int { @has(frame) == ((old self).has(frame) or span.has(frame)) }

@@ -6,6 +6,7 @@ import ./findings { Finding, Kind }
 import ./new_shots
 import ./order
 import ./plan { Account, Handles, Plan }
+import ./totals { Summary, Totals }
 
 fn artist_text(artist: Str) -> Text {
   if artist.is_empty() { "(unassigned)" } else { artist }
@@ -33,22 +34,15 @@ fn introduction(cut: [Piece], handles: Handles) -> Text {
   "The edit has {pieces} and runs for {frames}. Each piece {verb} {spare} at each end.\n"
 }
 
-// Returns the number of frames of each kind.
-fn totals(found: [Finding]) -> List<Text> {
-  Kind.all.map(kind => "{found.filter(each => each.kind == kind).sum(each => each.span.count())}")
+fn cells_of(listed: Totals) -> List<Text> {
+  ["{listed.new_work}", "{listed.scheduled}", "{listed.stop}", "{listed.wasted}"]
 }
 
-fn by_department(plan: Plan, found: [Finding]) -> Text {
+fn by_department(compared: Comparison) -> Text {
   rows = Department.all.map(department => {
-    var finished = 0
-    for account, balance in plan.balances {
-      if account.department == department { finished += balance.finished.count() }
-    }
-
-    own = found.filter(each => each.account.department == department)
-    owed = own.filter(each => each.kind is :new_work | :scheduled).sum(each => each.span.count())
-    start: List<Text> = [department.name, "{finished + owed}", "{finished}"]
-    start + totals(own)
+    summary = Summary.of(compared, department)
+    start: List<Text> = [department.name, "{summary.needed}", "{summary.finished}"]
+    start + cells_of(summary.listed)
   })
 
   section(
@@ -61,7 +55,7 @@ fn by_department(plan: Plan, found: [Finding]) -> Text {
 fn by_artist(found: [Finding]) -> Text {
   rows = found.group_by(each => (each.account.department, each.artist)).map((key, own) => {
     start: List<Text> = [key.0.name, artist_text(key.1)]
-    start + totals(own)
+    start + cells_of(Totals.of(own))
   })
 
   section(
@@ -96,7 +90,7 @@ fn shot_changes(cut: [Piece], tracker: [Work], plan: Plan) -> Text {
 
 pub fn of_work(compared: Comparison) -> Text {
   var text = introduction(compared.cut, compared.handles)
-  text.add(by_department(compared.plan, compared.lines) + by_artist(compared.lines))
+  text.add(by_department(compared) + by_artist(compared.lines))
   text.add(shot_changes(compared.cut, compared.tracker, compared.plan))
   for kind in Kind.all { text.add(details(kind, compared.lines)) }
   text
