@@ -174,11 +174,11 @@ test "a split with no link isn't paired, but is pointed out" with scenarios {
   })
 }
 
-fn report_for(drawn: Episode) -> Text {
+fn report_for(drawn: Episode, options: Str = "") -> Text {
   write_file("edit.csv", drawn.edit_file())
   write_file("tracker.csv", drawn.tracker_file())
   write_file("links.csv", drawn.links_file())
-  result = run_command("edit.csv tracker.csv --links links.csv {drawn.options()}")
+  result = run_command("edit.csv tracker.csv --links links.csv {drawn.options()} {options}")
   expect result.stderr == "" and result.exit_code == 0
   result.stdout
 }
@@ -294,6 +294,29 @@ test "a piece has merely moved only if it has no new work" (drawn: Episode) with
       } else {
         expect note == "merely moved"
       }
+    }
+  })
+}
+
+test "renaming and renumbering shots moves nothing" (drawn: Episode) with scenarios {
+  scenarios.run(main, autostart: false, () => {
+    write_file("old.csv", drawn.previous_file())
+    expect cells_under(report_for(drawn, "--previous old.csv"), "MOVED").is_empty()
+  })
+}
+
+test "shuffling the edit changes nobody's work" (drawn: Episode, ranks: [u8; 6]) with scenarios {
+  scenarios.run(main, autostart: false, () => {
+    shuffle = List.filled_by(drawn.cut.size, at => at).sorted_by(at => (ranks[at], -at))
+    write_file("old.csv", drawn.previous_file())
+    before = report_for(drawn)
+    after =
+      report_for(Episode { ..drawn, cut: shuffle.map(at => drawn.cut[at]) }, "--previous old.csv")
+    expect cells_under(after, "FRAMES BY DEP") == cells_under(before, "FRAMES BY DEP")
+    for (_, title) in listings {
+      // The lines, and the names in a note, are in the edit's order.
+      expect cells_under(after, title).map(cells => cells[..5].join(" ")).sorted()
+        == cells_under(before, title).map(cells => cells[..5].join(" ")).sorted()
     }
   })
 }

@@ -56,6 +56,20 @@ pub fn Episode.edit_file(self) -> Text {
   "shot,first,last\n" + @cut.map(clip => "{clip.name.name},{clip.first},{clip.last()}\n").join("")
 }
 
+// The same edit, as it was written before any shot took another's name.
+pub fn Episode.previous_file(self) -> Text {
+  var text = "shot,first,last\n"
+  for clip in @cut {
+    if @links[Int(clip.name)] is some(link) and not link.holds_elsewhere(clip.name) {
+      text.add("{link.source.name},{clip.first + link.offset},{clip.last() + link.offset}\n")
+    } else {
+      text.add("{clip.name.name},{clip.first},{clip.last()}\n")
+    }
+  }
+
+  text
+}
+
 pub fn Episode.tracker_file(self) -> Text {
   var text = "shot,first,last,department,artist,status\n"
   for row in @tracker() {

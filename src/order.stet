@@ -18,8 +18,21 @@ pub fn of_tracker(tracker: [Work]) -> List<Piece> {
   Set.of(tracker.map(row => row.piece.shot)).keys().map(shot => Piece(shot, whole))
 }
 
+// Whether the pieces at these two indexes have a frame in common.
+pub spec fn share_frames(earlier: [Piece], was: Int, cut: [Piece], now: Int) -> Bool {
+  0 <= was < earlier.size
+    and 0 <= now < cut.size
+    and earlier[was].shot == cut[now].shot
+    and earlier[was].span.first <= cut[now].span.last
+    and cut[now].span.first <= earlier[was].span.last
+}
+
 // Returns the matches of each piece of `cut`.
 fn matches_of(earlier: [Piece], cut: [Piece]) -> List<List<Match>> {
+  claim every choices in result {
+    every each in choices { share_frames(earlier, each.was, cut, each.now) }
+  }
+
   places = List.filled_by(earlier.size, at => at).group_by(at => earlier[at].shot)
   List.filled_by(cut.size, now => {
     (places.get(cut[now].shot) else []).filter_map(was => {
@@ -77,6 +90,8 @@ fn is_in_place(run: [Match], found: Match) -> Bool {
 
 // A piece has moved if it's out of order, unless it only repeats frames that are still in place.
 pub fn moves(earlier: [Piece], cut: [Piece]) -> List<Move> {
+  claim every each in result { share_frames(earlier, each.was, cut, each.now) }
+
   matches = matches_of(earlier, cut)
   run = longest_run(matches)
   var still_shown = List.filled(earlier.size, FrameSet.of([]))

@@ -49,20 +49,68 @@ test "dropping and trimming pieces moves nothing" (drawn: List<(Shot, Small, Sma
   expect moves(earlier, cut).is_empty()
 }
 
+// Tries every choice of the pieces that stay in place.
+fn fewest_moved(shuffle: [Int], sizes: [Int]) -> Int {
+  var fewest = sizes.sum()
+  for mask in 0..(1 << shuffle.size) {
+    staying = shuffle.filter(at => (mask >> at) % 2 == 1)
+    others = shuffle.filter(at => not staying.has(at))
+    if staying.is_sorted() { fewest = min(fewest, others.sum(at => sizes[at])) }
+  }
+
+  fewest
+}
+
 test "a shuffle moves as few frames as can explain it" (drawn: [(Small, Small); 6]) {
   earlier = List.filled_by(6, at => Piece("{at}", Span { first: 0, last: drawn[at].0 }))
   shuffle = List.filled_by(6, at => at).sorted_by(at => drawn[at].1)
-  var fewest = 1000
-  for mask in 0..64 {
-    staying = shuffle.filter(at => (mask >> at) % 2 == 1)
-    others = shuffle.filter(at => not staying.has(at))
-    if staying.is_sorted() { fewest = min(fewest, others.sum(at => drawn[at].0 + 1)) }
-  }
-
   found = moves(earlier, shuffle.map(at => earlier[at]))
   expect found.all(each => shuffle[each.now] == each.was)
   expect shuffle.filter(at => not found.any(each => each.was == at)).is_sorted()
-  expect found.sum(each => drawn[each.was].0 + 1) == fewest
+  expect found.sum(each => drawn[each.was].0 + 1)
+    == fewest_moved(shuffle, drawn.map(each => each.0 + 1))
+}
+
+// Each piece is split in two, and the halves may be trimmed where they met.
+test "a shuffle of split pieces moves as few frames as can explain it" (
+  drawn: [(Small, Small, Small); 6],
+  is_from_tracker: Bool,
+) {
+  halves = List.filled_by(6, at => {
+    (extra, trimmed, _) = drawn[at]
+    first = if at % 2 == 0 { -extra } else { 1 + trimmed }
+    Piece("{at / 2}", Span { first, last: first + extra })
+  })
+
+  wholes = List.filled_by(3, at => Piece("{at}", Span { first: -9, last: 19 }))
+  tracker = wholes.map(piece => Work { piece, department: :color, artist: "", status: :planned })
+  shuffle = List.filled_by(6, at => at).sorted_by(at => drawn[at].2)
+  earlier = if is_from_tracker { of_tracker(tracker) } else { wholes }
+  found = moves(earlier, shuffle.map(at => halves[at]))
+  listed = found.map(each => shuffle[each.now])
+  sizes = drawn.map(each => each.0 + 1)
+  expect found.map(each => each.was) == listed.map(at => at / 2)
+  expect shuffle.filter(at => not listed.has(at)).is_sorted()
+  expect listed.sum(at => sizes[at]) == fewest_moved(shuffle, sizes)
+}
+
+test "extending pieces, and adding flashbacks and new shots, moves nothing" (
+  drawn: List<(Shot, Small, Small, Small)>,
+  added: List<(Small, Small, Small)>,
+) {
+  earlier =
+    drawn.map(((shot, first, extra, _)) => Piece(shot.name, Span { first, last: first + extra }))
+  var cut = drawn.map(((shot, first, extra, more)) => {
+    Piece(shot.name, Span { first: first - more / 3, last: first + extra + more % 3 })
+  })
+
+  for (source, trimmed, place) in added {
+    shown = earlier.get(source) else Piece("new", Span { first: 0, last: 9 })
+    span = Span { first: min(shown.span.first + trimmed, shown.span.last), last: shown.span.last }
+    cut.insert(min(place, cut.size), Piece(shown.name, span))
+  }
+
+  expect moves(earlier, cut).is_empty()
 }
 
 test "frames are repeats from their second showing on" {
