@@ -46,3 +46,65 @@ test "a link's offset may be blank, and its last column may be missing" {
 
   expect parse_links("shot,source,ofset\nb,a,4", edit shots) fails Problem { line: 1, .. }
 }
+
+type Separator = comma | semicolon | tab
+data Drawn { department: Department, status: Status, ends: (i32, i32), follows_blank: Bool }
+
+fn Drawn.span(self) -> Span {
+  Span { first: min(@ends.0, @ends.1), last: max(@ends.0, @ends.1) }
+}
+
+fn Drawn.cells(self) -> List<Text> {
+  ["sh 1", @department.name, "Zoé", "{@span().first}", "{@span().last}", @status.name]
+}
+
+// Each is a column, and something that can't be understood there.
+const bad_cells: List<(Int, Text)> = [
+  (0, " "),
+  (1, ""),
+  (1, "sound"),
+  (2, "Z\"oé"),
+  (3, ""),
+  (3, "1e3"),
+  (4, "12f"),
+  (4, "2147483648"),
+  (5, ""),
+  (5, "retake"),
+]
+
+test "every row is read, or else the run stops at its line" (
+  rows: List<Drawn>,
+  place: u8,
+  separator: Separator,
+  has_crlf: Bool,
+) {
+  between = [",", ";", "\t"][Int(separator)]
+  ending = if has_crlf { "\r\n" } else { "\n" }
+  var lines: List<Text> = ["shot,department,artist,first,last,status".replace(",", between)]
+  for row in rows {
+    if row.follows_blank { lines.push("") }
+    lines.push(row.cells().join(between))
+  }
+
+  var shots = Spellings()
+  expect parse_tracker(lines.join(ending), edit shots) == rows.map(row => Work {
+    piece: Piece { name: "sh 1", shot: "sh 1", span: row.span(), offset: 0 },
+    department: row.department,
+    artist: "Zoé",
+    status: row.status,
+  })
+
+  good: List<Text> = ["a", "color", "Bo", "1", "9", "done"]
+  var bad_rows: List<List<Text>> = [copy good[..5], good + ["more"]]
+  for (column, cell) in bad_cells { bad_rows.push(good[..column] + [cell] + good[column + 1..]) }
+  at = 1 + Int(place) % lines.size
+  for cells in bad_rows {
+    damaged = lines[..at] + [cells.join(between)] + lines[at..]
+    _ = parse_tracker(damaged.join(ending), edit shots) catch e {
+      expect e.line == at + 1
+      continue
+    }
+
+    panic("a bad row was accepted")
+  }
+}
