@@ -181,7 +181,17 @@ fn lost_parts(frames: FrameSet, rows: [Work]) -> List<Job> {
   }
 
   shares = share_out(frames, rows)
-  held = frames_by_label(shares)
+
+  // In this order, spans are mostly added at the end of their set, and little has to shift.
+  in_order = shares.sorted_by(job => job.work.piece.span.first)
+  held = frames_by_label(in_order)
+  prove every job in shares { held.has(job.work.label()) }
+  prove every label: Label {
+    every frame: Int {
+      is_held(in_order, label, frame) == is_held(shares, label, frame)
+    }
+  }
+
   shares.map(job => {
     lost = held[job.work.label()].gaps_in(job.work.piece.span).within(frames)
     Job { work: job.work, frames: lost }
