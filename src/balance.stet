@@ -176,8 +176,6 @@ fn lost_parts(frames: FrameSet, rows: [Work]) -> List<Job> {
     if is_tracked(rows, frame) {
       any at in 0..rows.size { is_first(rows, at, frame) }
     }
-  } by {
-    some_row_is_first(rows, frame)
   }
 
   shares = share_out(frames, rows)
@@ -185,7 +183,6 @@ fn lost_parts(frames: FrameSet, rows: [Work]) -> List<Job> {
   // In this order, spans are mostly added at the end of their set, and little has to shift.
   in_order = shares.sorted_by(job => job.work.piece.span.first)
   held = frames_by_label(in_order)
-  prove every job in shares { held.has(job.work.label()) }
   prove every label: Label {
     every frame: Int {
       is_held(in_order, label, frame) == is_held(shares, label, frame)
@@ -201,16 +198,6 @@ fn lost_parts(frames: FrameSet, rows: [Work]) -> List<Job> {
 // Whether the row at this index is the first that has the frame.
 spec fn is_first(rows: [Work], at: Int, frame: Int) -> Bool {
   0 <= at < rows.size and rows[at].piece.span.has(frame) and not is_tracked(rows[..at], frame)
-}
-
-proof fn some_row_is_first(rows: [Work], frame: Int) {
-  claim if is_tracked(rows, frame) {
-    any at in 0..rows.size { is_first(rows, at, frame) }
-  }
-
-  if rows.find_where(row => row.piece.span.first <= frame <= row.piece.span.last) is some(at) {
-    prove is_first(rows, at, frame)
-  }
 }
 
 // Gives each of `frames` to the first row that has it, and returns a job for each row.
@@ -235,12 +222,6 @@ fn share_out(frames: FrameSet, rows: [Work]) -> List<Job> {
     }
 
     invariant jobs.size == at
-    invariant every i, job in jobs { job.work == rows[i] }
-    invariant every i, job in jobs {
-      every frame: Int {
-        job.frames.has(frame) == (frames.has(frame) and is_first(rows, i, frame))
-      }
-    }
 
     jobs.push(Job { work: row, frames: seen.gaps_in(row.piece.span).within(frames) })
     seen.add(row.piece.span)

@@ -5,7 +5,6 @@ import ./assign
 import ./balance { is_open, look_alike }
 import ./episode { Department, Piece, Work }
 import ./findings { Finding, is_line_of, is_under, stops, times_found }
-import ./frames { FrameSet }
 import ./pairing { Link, Pairing }
 import ./plan { Account, Handles, Plan, belongs_to, is_finished, is_near, is_needed, is_tracked }
 

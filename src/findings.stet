@@ -3,7 +3,7 @@ import text_search
 import ./assign { is_nearest }
 import ./balance { Balance, Job, times_listed }
 import ./episode { Piece, Work }
-import ./frames { FrameSet, Span, is_in_one_span }
+import ./frames { FrameSet, Span }
 import ./plan { Account, Handles, Plan }
 
 pub table Kind | title: Str {
@@ -72,8 +72,6 @@ fn from_job(kind: Kind, account: Account, job: Job, why: Str) -> List<Finding> {
 
   claim every frame: Int {
     times_found(result, kind, account, frame) == Int(job.frames.has(frame))
-  } by {
-    has_a_line_per_span(result, kind, account, job.frames, frame)
   }
 
   prove every span in job.frames.spans { job.frames.has(span.first) and job.frames.has(span.last) }
@@ -101,11 +99,6 @@ proof fn has_a_line_per_span(
   }
 
   claim times_found(found, kind, account, frame) == Int(set.has(frame))
-
-  is_in_one_span(set, frame)
-  prove every n in 0..=found.size {
-    times_found(found[..n], kind, account, frame) == set.spans[..n].count(span => span.has(frame))
-  }
 }
 
 // With no reason given, each line shows its row's status.
@@ -226,10 +219,6 @@ pub proof fn lines_never_clash(
 
   prove every job: Job {
     if is_line_of(go, job) and go.span.has(frame) { job.frames.has(frame) }
-  }
-
-  prove every job: Job {
-    if is_line_of(stop, job) and stop.span.has(frame) { job.frames.has(frame) }
   }
 }
 

@@ -40,14 +40,6 @@ pub spec fn covers(spans: [Span], frame: Int) -> Bool {
 
 pub spec fn FrameSet.has(self, frame: Int) -> Bool { covers(@spans, frame) }
 
-pub proof fn is_in_one_span(set: FrameSet, frame: Int) {
-  claim set.spans.count(span => span.has(frame)) == Int(set.has(frame))
-
-  if set.spans.find_where(span => span.has(frame)) is some(at) {
-    count_differs_at(set.spans, at, span => span.has(frame), _ => false)
-  }
-}
-
 pub fn FrameSet.of(spans: [Span]) -> FrameSet {
   claim every frame: Int { result.has(frame) == covers(spans, frame) }
 

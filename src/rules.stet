@@ -68,21 +68,15 @@ pub proof fn reason_to_stop_is_true(report: Comparison, line: Finding, frame: In
   prove plan.are_rows_of(found.rows, report.tracker, line.account)
   prove every job in found.redone {
     if is_line_of(line, job) { balance.is_finished(found.rows, frame) }
-  } by {
-    prove job.frames.has(frame)
   }
 
   prove every job in found.doubled {
     if is_line_of(line, job) { balance.is_open_elsewhere(found.rows, job.work, frame) }
-  } by {
-    prove job.frames.has(frame)
   }
 
   prove plan.is_squared(report.cut, report.tracker, report.handles, line.account, found, frame)
   prove every job in found.dropped {
     if is_line_of(line, job) { not report.keeps(line.account.shot, frame) }
-  } by {
-    prove job.frames.has(frame)
   }
 }
 
@@ -102,11 +96,11 @@ pub proof fn nobody_stops_a_scheduled_frame(
 
   is_under_the_right_row(report, go)
   is_under_the_right_row(report, stop)
+
+  // Their rows have the same name, so the links lead both to the same shot.
   prove go.account == stop.account
-  prove go.span.first - go.written.first == stop.span.first - stop.written.first
   if go.written.has(number) and stop.written.has(number) {
     frame = max(go.span.first, stop.span.first)
-    prove go.span.has(frame) and stop.span.has(frame)
     findings.lines_never_clash(
       report.plan.balances[go.account],
       report.plan.canceled.has(go.account.shot),

@@ -19,24 +19,6 @@ proof fn counts_either_way<T: Exact>(
     items.count(item => has(item, each))
       == rest.count(item => has(item, each)) + Int(has(last, each))
   }
-
-  sum_gains_a_count(
-    drawings,
-    each => items.count(item => has(item, each)),
-    each => rest.count(item => has(item, each)),
-    each => has(last, each),
-  )
-}
-
-proof fn sum_gains_a_count(
-  drawings: [Drawing],
-  whole: fn(Drawing) -> Int,
-  rest: fn(Drawing) -> Int,
-  extra: fn(Drawing) -> Bool,
-) {
-  require every each in drawings { whole(each) == rest(each) + Int(extra(each)) }
-
-  claim drawings.sum(whole) == drawings.sum(rest) + drawings.count(extra)
 }
 
 spec fn is_in(drawing: Drawing, shot: Text, span: Span) -> Bool {
@@ -74,13 +56,6 @@ proof fn set_is_counted(drawings: [Drawing], shot: Text, set: FrameSet) {
     drawings.count(each => is_in(each, shot, span)) == span.last - span.first + 1
   } by {
     span_is_counted(drawings, shot, span)
-  }
-
-  prove every each in drawings {
-    set.spans.count(span => is_in(each, shot, span))
-      == Int(each.shot == shot and set.has(each.frame))
-  } by {
-    frames.is_in_one_span(set, each.frame)
   }
 
   counts_either_way(
@@ -178,10 +153,6 @@ proof fn lines_are_counted(
         == line.span.last - line.span.first + 1
     }
   } by {
-    prove every frame: Int {
-      if line.span.has(frame) { times_found(lines, kind, line.account, frame) > 0 }
-    }
-
     span_is_counted(drawings, line.account.shot, line.span)
   }
 
