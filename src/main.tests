@@ -152,6 +152,13 @@ test "a move is listed, and changes no work" with scenarios {
   })
 }
 
+test "a shot that's tracked under a linked name has its place in the old order" with scenarios {
+  with_files("c,1,10\na,1,50", "a,layout,Ana,1,50,done\nc,layout,Bo,1,10,done", () => {
+    link("c,b,10,same")
+    expect rows_under("MOVED", linked) == ["2 1 c 1-10 (the start) has new work too"]
+  })
+}
+
 test "a piece whose spare frames are new work hasn't merely moved" with scenarios {
   tracker = Department.all
     .map(step => "a,{step.name},Ana,1,60,done\nb,{step.name},Ana,1,20,done\n")
