@@ -47,19 +47,52 @@ a column `elsewhere` (ailleurs). Write `same` (même) if it's this shot, as when
 under the new name. Write `other` (autre) if it's a shot that had the name before a renumbering.
 
 ## What's proved
-These hold for the plan that's worked out once the files are read and the links followed.
-- In each department, every frame of the edit is either finished in the tracker or owed, and never
-  both. It's owed once, however often it's reused. No other frame is owed, apart from spare ones
-  with `--owe-handles`.
+The proofs begin with the rows that were read from the files, and end with the report's lines and
+totals, before those are laid out as text. They're about runs that reach a report. Most are stated
+in [src/rules.stet](src/rules.stet).
+
+**Links**
+- If the links are accepted, both ends of each lead to the same drawings: in the edit, and unless
+  it's marked `other`, in the tracker too. A name with no link stands for itself.
+- A tracked shot is canceled exactly when the edit has no piece of it, under any name that leads to
+  it. No line says "shot canceled" of another shot.
+
+**What's owed**
+- In each department, every frame of the edit is either finished in the tracker or on one line of
+  new or scheduled work, and never both. That holds however often it's reused, and under whatever
+  names. No other frame is owed, apart from spare ones with `--owe-handles`.
 - An owed frame is new work exactly when no tracker row of that department has it.
-- Reordering the edit changes neither what's owed nor what's new.
-- A tracked shot is canceled exactly when the edit has no piece of it.
-- A finished frame is wasted exactly when it's neither in the edit nor a spare frame. An unfinished
-  row is told to drop all such frames, and no others are called cut.
+- Reordering the edit changes neither which frames are new nor which are scheduled.
+- A department's Needed, Finished, New and Scheduled count each of those frames once. Its To stop
+  and Wasted are the sums of its lines.
+
+**Who is told what**
+- A scheduled, stopped or wasted line has the department, artist, name and numbers of a tracker row
+  that has all of its frames. That row is finished if they're wasted, and otherwise unfinished.
+- New work goes to an artist whose row in that shot and department is nearest. It's only unassigned
+  if none of those rows has an artist.
+- No artist is told to stop a frame that they're scheduled for in that department under that name.
+- The reason to stop is true. The frame is finished, or it's in an unfinished row with another
+  artist or name, or it's neither in the edit nor a spare frame.
+- An unfinished row is told to stop every frame that's neither in the edit nor spare. It's also told
+  to stop every needed frame that isn't scheduled under its artist and name.
+- A finished frame is listed as wasted, once, exactly when it's neither in the edit nor spare.
+
+**Moves**
+- A piece that's found to have moved shares frames with the piece at its old place.
+- The check behind "merely moved" passes exactly when every department has a row for each frame
+  that the piece needs.
 
 ## What's only tested
-- Against slow models, on generated input: following links, which row keeps a frame that several
-  have, stopping work that's finished or scheduled twice, and what moved in a shuffle.
-- By examples: reading the files, choosing the artist for new work, moves among split and reused
-  pieces, the hints at missing links, and the report's lines and totals.
+- The printed text. Generated files go through the whole command, and its lines of work, totals,
+  canceled shots and reused frames are compared with a slow model, a frame at a time. So are the
+  edit's names in the notes on new work, and the note "merely moved".
+- Also on generated input: reading the tracker and stopping at a bad row, refusing circles of links
+  and accepting other chains, which row keeps a frame that several have, and stopping duplicate
+  work on spare frames that aren't owed.
+- Which pieces moved, on generated edits. A shuffle of whole or split pieces moves the fewest frames.
+  Trimming, extending, renaming or adding flashbacks moves nothing. An edit that both shuffles and
+  reuses pieces only has examples.
+- By examples: headings, encodings and spellings, refusing unclear links, a tie between two artists,
+  notes such as "extend the tail", the hints at missing links, and the list of pairs.
 - `test/large.sh` checks the totals for 20,000 shots, and for one shot in 50,000 pieces.
