@@ -134,6 +134,13 @@ test "a name that has passed to another shot doesn't bring its frames along" wit
   })
 }
 
+test "a canceled shot is listed under the tracker's name for it" with scenarios {
+  with_files("sh050,1,20", "sh040,color,Ana,1,20,done\nsh055,color,Bo,1,20,wip", () => {
+    link("sh055,sh050,0,same\nsh050,sh040,0,other")
+    expect rows_under("CANCELED", linked) == ["sh055"]
+  })
+}
+
 test "a move is listed, and changes no work" with scenarios {
   tracker = ["layout", "animation", "color"]
     .map(step => "a,{step},Ana,1,50,done\nb,{step},Ana,1,20,done\nc,{step},Ana,1,9,done\n")
