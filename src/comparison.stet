@@ -53,6 +53,18 @@ pub fn Comparison.new(
   Comparison { cut, tracker, handles, plan: squared, lines }
 }
 
+// Returns the tracker's names for the canceled shots, since that's where they have to be struck
+// off.
+pub fn Comparison.canceled_names(self) -> List<Text> {
+  claim every name: Text {
+    result.has(name) == any row in @tracker {
+      row.piece.name == name and not @cut.any(piece => piece.shot == row.piece.shot)
+    }
+  }
+
+  @plan.canceled
+}
+
 // A piece of the edit that has moved is said to have merely moved unless this is true.
 pub fn Comparison.has_new_work(self, piece: Piece) -> Bool {
   proved require @cut.has(piece)

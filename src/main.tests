@@ -261,7 +261,7 @@ test "the printed report agrees with following each frame's links" (drawn: Episo
     expect_department_totals(printed, entries)
     expect_artist_totals(printed)
     expect cells_under(printed, "CANCELED").map(cells => cells[0]).sorted()
-      == drawn.canceled().map(shot => "{shot.name}")
+      == drawn.canceled_names().map(each => "{each.name}")
     repeats = cells_under(printed, "REUSED")
       .flat_map(cells => frames_in(cells[2]).map(frame => "{cells[0]} {cells[1]} {frame}"))
     expect repeats == drawn.repeats()

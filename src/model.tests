@@ -128,10 +128,16 @@ fn Episode.rows_with(self, department: Department, drawing: Drawing) -> List<(Ro
   found
 }
 
-pub fn Episode.canceled(self) -> List<Name> {
+fn Episode.canceled(self) -> List<Name> {
   Name.all.filter(shot => {
     @tracker().any(row => @in_tracker(row.clip.name, 0).shot == shot)
       and @cut.all(clip => @in_edit(clip.name, 0).shot != shot)
+  })
+}
+
+pub fn Episode.canceled_names(self) -> List<Name> {
+  Name.all.filter(name => {
+    @tracker().any(row => row.clip.name == name) and @canceled().has(@in_tracker(name, 0).shot)
   })
 }
 

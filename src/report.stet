@@ -1,11 +1,11 @@
 // Lays out the report for a terminal.
 import unicode
 import ./comparison { Comparison }
-import ./episode { Department, Piece, Work }
+import ./episode { Department, Piece }
 import ./findings { Finding, Kind }
 import ./new_shots
 import ./order
-import ./plan { Account, Handles, Plan }
+import ./plan { Handles }
 import ./totals { Summary, Totals }
 
 fn artist_text(artist: Str) -> Text {
@@ -79,19 +79,19 @@ fn details(kind: Kind, found: [Finding]) -> Text {
 }
 
 // These come before the details, since a missing link shows here and makes those wrong.
-fn shot_changes(cut: [Piece], tracker: [Work], plan: Plan) -> Text {
-  section("CANCELED SHOTS", ["Shot"], plan.canceled.map(shot => [shot]))
+fn shot_changes(compared: Comparison) -> Text {
+  section("CANCELED SHOTS", ["Shot"], compared.canceled_names().map(name => [name]))
     + section(
       "SHOTS THAT THE TRACKER LACKS",
       ["Shot", "Note"],
-      new_shots.list(cut, tracker).map(each => [each.shot, each.hint]),
+      new_shots.list(compared.cut, compared.tracker).map(each => [each.shot, each.hint]),
     )
 }
 
 pub fn of_work(compared: Comparison) -> Text {
   var text = introduction(compared.cut, compared.handles)
   text.add(by_department(compared) + by_artist(compared.lines))
-  text.add(shot_changes(compared.cut, compared.tracker, compared.plan))
+  text.add(shot_changes(compared))
   for kind in Kind.all { text.add(details(kind, compared.lines)) }
   text
 }

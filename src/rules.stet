@@ -185,6 +185,23 @@ pub proof fn renaming_cancels_nothing(
   }
 }
 
+// No name in the edit's file is listed as canceled, unless a link says that another shot had it.
+pub proof fn no_name_in_the_edit_is_canceled(
+  pieces: [Piece],
+  rows: [Work],
+  links: [Link],
+  pairs: Pairing,
+  handles: Handles,
+  at: Int,
+) {
+  require pairs.follows(links), 0 <= at < pieces.size
+  require not any link in links { link.shot == pieces[at].name and link.elsewhere == :other }
+
+  claim if Comparison.new(pieces, rows, pairs, handles) returns report {
+    not report.canceled_names().has(pieces[at].name)
+  }
+}
+
 pub proof fn moving_changes_no_owed_frame(
   before: Comparison,
   after: Comparison,
