@@ -38,6 +38,8 @@ SPEC.md is a brief, so these were decided without the owner.
 - A shot can have only one link. Links may form a chain, but not a circle. A blank offset is 0.
 - The previous edit's names are read as the tracker's are, so a link marked `other` doesn't apply
   to them.
+- A canceled shot is listed under each name that the tracker has for it. After a link marked `other`,
+  the edit may be using that name for another shot.
 - A shot whose drawings are reused isn't canceled, even if its own name has left the edit.
 - Where unfinished rows overlap, an ongoing one keeps the frames before a planned one, and then the
   earlier row. The others are told to stop, unless they have its artist and shot name. A wasted

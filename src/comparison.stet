@@ -62,7 +62,8 @@ pub fn Comparison.canceled_names(self) -> List<Text> {
     }
   }
 
-  @plan.canceled
+  canceled = Set.of(@plan.canceled)
+  Set.of(@tracker.filter(row => canceled.has(row.piece.shot)).map(row => row.piece.name)).keys()
 }
 
 // A piece of the edit that has moved is said to have merely moved unless this is true.

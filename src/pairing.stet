@@ -57,6 +57,22 @@ pub spec fn Pairing.is_placed_elsewhere(self, piece: Piece, placed: Piece) -> Bo
   is_placed(@in_tracker, piece, placed)
 }
 
+// A name leads to the same shot in the edit and elsewhere, unless a link marks it `other`.
+pub proof fn name_has_one_meaning(
+  pairs: Pairing,
+  links: [Link],
+  piece: Piece,
+  in_edit: Piece,
+  namesake: Piece,
+  elsewhere: Piece,
+) {
+  require pairs.follows(links), piece.name == namesake.name
+  require not any link in links { link.shot == piece.name and link.elsewhere == :other }
+  require pairs.is_placed_in_edit(piece, in_edit), pairs.is_placed_elsewhere(namesake, elsewhere)
+
+  claim in_edit.shot == elsewhere.shot
+}
+
 pub fn Pairing.unlinked() -> Pairing {
   claim result.follows([])
 

@@ -200,6 +200,23 @@ pub proof fn no_name_in_the_edit_is_canceled(
   claim if Comparison.new(pieces, rows, pairs, handles) returns report {
     not report.canceled_names().has(pieces[at].name)
   }
+
+  if Comparison.new(pieces, rows, pairs, handles) returns report {
+    prove every i in 0..rows.size {
+      if report.tracker[i].piece.name == pieces[at].name {
+        report.tracker[i].piece.shot == report.cut[at].shot
+      }
+    } by {
+      pairing.name_has_one_meaning(
+        pairs,
+        links,
+        pieces[at],
+        report.cut[at],
+        rows[i].piece,
+        report.tracker[i].piece,
+      )
+    }
+  }
 }
 
 pub proof fn moving_changes_no_owed_frame(
