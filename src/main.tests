@@ -101,6 +101,16 @@ fn link(rows: Str) {
 
 const linked = "--links links.csv --handles 0"
 
+test "a second links file is refused, and doesn't replace the first" with scenarios {
+  with_files("b,1,20", "a,color,Ana,1,20,wip", () => {
+    link("b,a,0,")
+    write_file("more.csv", "shot,source,offset\nd,c,0")
+    result = run_command("edit.csv tracker.csv --links links.csv --links more.csv")
+    expect result.exit_code == 2
+    expect result.stdout == "" and result.stderr.contains("--links was given twice")
+  })
+}
+
 test "a split shot isn't canceled while one piece of it remains" with scenarios {
   with_files("a2,1,30", "a,layout,Ana,1,60,done\na1,color,Bo,1,40,wip", () => {
     link("a1,a,0,same\na2,a,40,")
