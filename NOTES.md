@@ -34,6 +34,7 @@ SPEC.md is a brief, so these were decided without the owner.
   was first read, and the tracker is read first.
 - Frame numbers and offsets may be negative, and have to fit in 32 bits. Spare frames don't stop
   at frame 0 or 1.
+- An option can only be given once, so all the links go in one file.
 - An edit with no pieces is refused, as a failed export. An empty tracker is accepted.
 - A shot can have only one link. Links may form a chain, but not a circle. A blank offset is 0.
 - The previous edit's names are read as the tracker's are, so a link marked `other` doesn't apply

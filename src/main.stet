@@ -59,7 +59,7 @@ fn compare(options: Options) -> Text {
 }
 
 fn main() -> u8 {
-  options = cli.read<Options>("recut") catch e { return cli.report(e) }
+  options = cli.read<Options>("recut", reject_repeats: true) catch e { return cli.report(e) }
   text = compare(options) catch e {
     return io.report(1, "recut: {system.unquoted_line(e.message)}")
   }
