@@ -20,6 +20,15 @@ test "a French spreadsheet's file is read in either encoding" {
   expect windows_characters.size == 32
 }
 
+test "a file that's in neither encoding is refused" {
+  expect problem_in(concat(["shot,first,note\nforêt,1,\nb,1,Zo", [0xE9]]))
+    == "3: this line isn't in UTF-8, but line 2 is: check the accents, and save it as CSV UTF-8"
+
+  // This is an old Mac's ê.
+  expect problem_in(concat(["shot,first\nfor", [0x90], "t,1"]))
+    == "2: this line isn't in UTF-8 or Windows-1252: save it as CSV UTF-8"
+}
+
 test "what can't be understood is refused, with its line" {
   expect problem_in("") == "1: the file is empty"
   expect problem_in([0xFF, 0xFE, 's', 0]) == "1: this isn't CSV text: save it as CSV UTF-8"
