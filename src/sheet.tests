@@ -29,6 +29,42 @@ test "a file that's in neither encoding is refused" {
     == "2: this line isn't in UTF-8 or Windows-1252: save it as CSV UTF-8"
 }
 
+table Letter | written: Str | windows_byte: u8 {
+  plain      | "e"          | 0x65
+  acute      | "é"          | 0xE9
+  capital    | "É"          | 0xC9
+  cedilla    | "ç"          | 0xE7
+  ligature   | "œ"          | 0x9C
+  apostrophe | "’"          | 0x92
+  degree     | "°"          | 0xB0
+}
+
+test "names are read as they were typed, unless the file mixes encodings" (
+  rows: List<([Letter; 3], Bool)>,
+  has_mark: Bool,
+) {
+  var bytes = concat([if has_mark { "\u{feff}" } else { "" }, "shot,first\n"])
+  var typed = List<Text>()
+  for (start, is_utf8) in rows {
+    letters = start[..] + [Letter.acute]
+    name = letters.map(letter => letter.written).join("")
+    if is_utf8 {
+      bytes.extend(name)
+    } else {
+      bytes.extend(letters.map(letter => letter.windows_byte))
+    }
+
+    bytes.extend(",1\n")
+    typed.push("{typed.size + 2}: {name} 1")
+  }
+
+  if (has_mark or rows.any(row => row.1)) and rows.any(row => not row.1) {
+    expect cells_of(bytes) fails Problem { .. }
+  } else {
+    expect cells_of(bytes) == typed
+  }
+}
+
 test "what can't be understood is refused, with its line" {
   expect problem_in("") == "1: the file is empty"
   expect problem_in([0xFF, 0xFE, 's', 0]) == "1: this isn't CSV text: save it as CSV UTF-8"
