@@ -34,6 +34,8 @@ SPEC.md is a brief, so these were decided without the owner.
   was first read, and the tracker is read first.
 - Frame numbers and offsets may be negative, and have to fit in 32 bits. Spare frames don't stop
   at frame 0 or 1.
+- A file that mixes UTF-8 and Windows-1252 is refused. Another encoding, such as an old Mac's, is
+  refused only if it has a byte that Windows-1252 lacks. Otherwise its accents are misread.
 - An option can only be given once, so all the links go in one file.
 - An edit with no pieces is refused, as a failed export. An empty tracker is accepted.
 - A shot can have only one link. Links may form a chain, but not a circle. A blank offset is 0.

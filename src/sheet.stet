@@ -46,8 +46,16 @@ fn is_one_of(text: Str, words: Str) -> Bool {
   words.split(',').any(word => word == folded)
 }
 
-// The characters for bytes 0x80 to 0x9F, where Windows-1252 differs from Latin-1.
+// The characters for bytes 0x80 to 0x9F, where Windows-1252 differs from Latin-1. � is unused.
 const windows_characters: List<Char> = "€�‚ƒ„…†‡ˆ‰Š‹Œ�Ž��‘’“”•–—˜™š›œ�žŸ".char_list()
+
+// Whether the line has a byte-order mark, or an accent or other Western character in UTF-8. Other
+// UTF-8 can be chance: in Windows-1252, É and a no-break space have the bytes of ɠ.
+fn shows_utf8(line: [u8]) -> Bool {
+  line.utf8_lossy().chars.any(c => {
+    Int(c) is 0xA0..=0xFF | 0x300..=0x36F | 0xFEFF or (c != '�' and windows_characters.has(c))
+  })
+}
 
 // Excel's plain CSV is in Windows-1252 on a French computer.
 fn decode(bytes: [u8]) -> Text {
@@ -56,9 +64,28 @@ fn decode(bytes: [u8]) -> Text {
   }
 
   if bytes.utf8() is some(text) { return text }
-  var text = ""
+  lines = bytes.split('\n').list()
+  if lines.find_where(line => shows_utf8(line)) is some(at) {
+    other = lines.find_where(line => line.utf8() is none) else panic("some line isn't UTF-8")
+    fail Problem {
+      line: other + 1,
+      message: "this line isn't all UTF-8, but line {at + 1} has some: "
+        + "check the accents, and save it as CSV UTF-8",
+    }
+  }
+
+  var text = "", line = 1
   for byte in bytes {
-    text.push_char(if byte is 0x80..=0x9F { windows_characters[byte - 0x80] } else { Char(byte) })
+    c = if byte is 0x80..=0x9F { windows_characters[byte - 0x80] } else { Char(byte) }
+    if c == '�' {
+      fail Problem {
+        line,
+        message: "this line isn't in UTF-8 or Windows-1252: save it as CSV UTF-8",
+      }
+    }
+
+    if c == '\n' { line += 1 }
+    text.push_char(c)
   }
 
   text

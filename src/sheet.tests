@@ -17,12 +17,16 @@ test "a French spreadsheet's file is read in either encoding" {
   expect cells_of("\u{feff}Plan;Début\r\ncœur, été;12\r\n") == ["2: cœur, été 12"]
   windows = concat(["Plan;D", [0xE9], "but\r\nc", [0x9C], "ur", [0xA0], ";12\r\n"])
   expect cells_of(windows) == ["2: cœur 12"]
+
+  // É and the no-break space after it happen to be valid UTF-8.
+  expect cells_of(concat(["Plan;D", [0xE9], "but\nCAF", [0xC9, 0xA0], ";1"])) == ["2: CAFÉ 1"]
   expect windows_characters.size == 32
 }
 
 test "a file that's in neither encoding is refused" {
   expect problem_in(concat(["shot,first,note\nforêt,1,\nb,1,Zo", [0xE9]]))
-    == "3: this line isn't in UTF-8, but line 2 is: check the accents, and save it as CSV UTF-8"
+    == "3: this line isn't all UTF-8, but line 2 has some: "
+      + "check the accents, and save it as CSV UTF-8"
 
   // This is an old Mac's ê.
   expect problem_in(concat(["shot,first\nfor", [0x90], "t,1"]))
