@@ -95,6 +95,14 @@ test "a name can't send control codes to the terminal" with scenarios {
   })
 }
 
+test "a character that nobody can see doesn't cancel a shot" with scenarios {
+  name = each("sq1\u{a0}sh1", "sq1 sh1\u{200b}", "\u{200e}sq1 sh1")
+  with_files("sq1 sh1,1,20", "{name},color,Ana,1,20,wip", () => {
+    expect rows_under("CANCELED").is_empty()
+    expect rows_under("OWED") == ["color Ana sq1 sh1 1-20 20 ongoing"]
+  })
+}
+
 fn link(rows: Str) {
   write_file("links.csv", "shot,source,offset,elsewhere\n{rows}")
 }
