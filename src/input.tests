@@ -16,6 +16,45 @@ test "French words are understood, and names are matched whatever their case" {
   expect rows[0].piece.span == Span { first: 1, last: 9 }
 }
 
+table Gap    | written: Str {
+  space      | " "
+  no_break   | "\u{a0}"
+  narrow     | "\u{202f}"
+  doubled    | "  "
+  line_break | "\n"
+}
+
+table Unseen  | written: Str {
+  nothing     | ""
+  soft_hyphen | "\u{ad}"
+  zero_width  | "\u{200b}"
+  direction   | "\u{200e}"
+  joiner      | "\u{2060}"
+  byte_order  | "\u{feff}"
+}
+
+data Typed { has_accent: Bool, is_upper: Bool, gap: Gap?, unseen: [Unseen; 4] }
+
+fn Typed.cell(self) -> Text {
+  [a, b, c, d] = @unseen.map(each => each.written) else panic("four places")
+  name = "{a}Zo{if @has_accent { "é" } else { "e" }}{b}{@gap?.written else ""}{c}b{d}"
+  "\"{if @is_upper { unicode.upper(name) } else { name }}\""
+}
+
+test "two names match exactly when they read alike" (one: Typed, other: Typed) {
+  rows =
+    tracker_with([one, other].map(each => "{each.cell()},color,{each.cell()},1,9,wip\n").join(""))
+  read_alike = one.has_accent == other.has_accent and (one.gap is none) == (other.gap is none)
+  expect (rows[0].piece.name == rows[1].piece.name) == read_alike
+  expect (rows[0].artist == rows[1].artist) == read_alike
+}
+
+test "a cell that looks blank is blank" (gap: Gap?, unseen: Unseen) {
+  cell = "\"{unseen.written}{gap?.written else ""}{unseen.written}\""
+  expect tracker_with("a,color,{cell},1,9,wip")[0].artist == ""
+  expect problem_in("{cell},color,Bo,1,9,wip") == "2: shot is blank"
+}
+
 test "a tracker row that can't be understood is refused" {
   expect problem_in("a,sound,Zoé,1,9,done")
     == "2: department isn't layout, animation or color: sound"
