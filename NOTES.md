@@ -30,8 +30,9 @@ SPEC.md is a brief, so these were decided without the owner.
 8. Nobody is told to stop a frame that they're scheduled for under the same name.
 
 ## Other rules
-- Names of shots and artists match whatever their case, but accents count. A name is printed as it
-  was first read, and the tracker is read first.
+- Names of shots and artists match whatever their case, but accents count. Invisible characters are
+  dropped, and any run of spaces, no-break or not, is one space. A name is printed as it was first
+  read, and the tracker is read first.
 - Frame numbers and offsets may be negative, and have to fit in 32 bits. Spare frames don't stop
   at frame 0 or 1.
 - A file that mixes UTF-8 and Windows-1252 is refused. Another encoding, such as an old Mac's, is

@@ -101,11 +101,17 @@ fn find_column(headings: [Text], column: Column, line: Int) -> Int? {
   at
 }
 
+// Returns a cell as a person reads it: with nothing invisible, and one plain space between words.
+fn as_seen(cell: Str) -> Text {
+  visible = unicode.split_where(cell, c => unicode.is_default_ignorable(c)).join("")
+  unicode.words(visible).join(" ")
+}
+
 // Returns each row that isn't blank, with its line number.
 fn filled_rows(text: Str) -> List<(Int, List<Text>)> {
   var rows = List<(Int, List<Text>)>(), reader = csv.reader(text, csv.guess_separator(text))
   while (reader.next() catch e { fail Problem { line: e.line, message: "{e.kind.message()}" } }) {
-    cells: List<Text> = reader.row.map(cell => copy unicode.trim(cell))
+    cells = reader.row.map(cell => as_seen(cell))
     if cells.any(cell => not cell.is_empty()) { rows.push((reader.line, cells)) }
   }
 
