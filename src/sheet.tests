@@ -13,6 +13,10 @@ test "columns are found by their headings, and blank rows are passed over" {
   expect cells_of("shot{each(",", ";", "\t")}first\n").is_empty()
 }
 
+test "commas in a column of notes aren't taken for the separator" {
+  expect cells_of("Plan;Début;Notes (son, VFX, texte, divers)\na;1;son, VFX\n") == ["2: a 1"]
+}
+
 test "a French spreadsheet's file is read in either encoding" {
   expect cells_of("\u{feff}Plan;Début\r\ncœur, été;12\r\n") == ["2: cœur, été 12"]
   windows = concat(["Plan;D", [0xE9], "but\r\nc", [0x9C], "ur", [0xA0], ";12\r\n"])
