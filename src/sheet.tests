@@ -17,6 +17,27 @@ test "commas in a column of notes aren't taken for the separator" {
   expect cells_of("Plan;Début;Notes (son, VFX, texte, divers)\na;1;son, VFX\n") == ["2: a 1"]
 }
 
+table Mark  | written: Str {
+  comma     | ","
+  semicolon | ";"
+  tab       | "\t"
+  bar       | "|"
+  heading   | "plan"
+}
+
+test "an ignored column changes nothing" (heading: List<Mark>, notes: List<List<Mark>>) {
+  separator = each(",", ";", "\t")
+  var text = ""
+  for at, marks in [heading] + notes {
+    note = "note" + marks.map(mark => mark.written).join("")
+    cell: Text = if note.contains(separator) { "\"{note}\"" } else { note }
+    cells: List<Text> = if at == 0 { ["shot", cell, "first"] } else { ["a", cell, "{at}"] }
+    text.add("{cells.join(separator)}\n")
+  }
+
+  expect cells_of(text) == List.filled_by(notes.size, at => "{at + 2}: a {at + 1}")
+}
+
 test "a French spreadsheet's file is read in either encoding" {
   expect cells_of("\u{feff}Plan;Début\r\ncœur, été;12\r\n") == ["2: cœur, été 12"]
   windows = concat(["Plan;D", [0xE9], "but\r\nc", [0x9C], "ur", [0xA0], ";12\r\n"])
