@@ -40,10 +40,9 @@ pub fn Row.number(self, column: Column) -> Int {
   number
 }
 
-// Whether `text` is one of the comma-separated `words`, whatever its case and accents.
-fn is_one_of(text: Str, words: Str) -> Bool {
-  folded = text_search.fold(text)
-  words.split(',').any(word => word == folded)
+fn Column.has_heading(self, heading: Str) -> Bool {
+  folded = text_search.fold(heading)
+  folded == @name or @other_headings.split(',').any(word => word == folded)
 }
 
 // The characters for bytes 0x80 to 0x9F, where Windows-1252 differs from Latin-1. � is unused.
@@ -92,9 +91,8 @@ fn decode(bytes: [u8]) -> Text {
 }
 
 fn find_column(headings: [Text], column: Column, line: Int) -> Int? {
-  words = "{column.name},{column.other_headings}"
-  at = try headings.find_where(heading => is_one_of(heading, words))
-  if headings[at + 1..].any(heading => is_one_of(heading, words)) {
+  at = try headings.find_where(heading => column.has_heading(heading))
+  if headings[at + 1..].any(heading => column.has_heading(heading)) {
     fail Problem { line, message: "more than one column means {column.name}" }
   }
 
@@ -107,21 +105,44 @@ fn as_seen(cell: Str) -> Text {
   unicode.words(visible).join(" ")
 }
 
-// Returns each row that isn't blank, with its line number.
-fn filled_rows(text: Str) -> List<(Int, List<Text>)> {
-  var rows = List<(Int, List<Text>)>(), reader = csv.reader(text, csv.guess_separator(text))
+// Returns the next row that isn't blank.
+fn next_filled(edit reader: csv.Reader) -> List<Text>? {
   while (reader.next() catch e { fail Problem { line: e.line, message: "{e.kind.message()}" } }) {
     cells = reader.row.map(cell => as_seen(cell))
-    if cells.any(cell => not cell.is_empty()) { rows.push((reader.line, cells)) }
+    if cells.any(cell => not cell.is_empty()) { return cells }
   }
 
+  none
+}
+
+// Tabs are tried first, since with another separator they'd pass for spaces around a heading.
+const separators: List<csv.Separator> = ['\t', ';', ',']
+
+// The separator is the one that gives the required headings. If none does, the likeliest is used,
+// so that the message is about what's really wrong.
+fn separator_of(text: Str, required: [Column]) -> csv.Separator {
+  for separator in separators {
+    var reader = csv.reader(text, separator)
+    headings = (next_filled(edit reader) catch _ { none }) else continue
+    if required.all(column => headings.any(heading => column.has_heading(heading))) {
+      return separator
+    }
+  }
+
+  csv.guess_separator(text)
+}
+
+// Returns each row that isn't blank, with its line number.
+fn filled_rows(text: Str, required: [Column]) -> List<(Int, List<Text>)> {
+  var rows = List<(Int, List<Text>)>(), reader = csv.reader(text, separator_of(text, required))
+  while next_filled(edit reader) is some(cells) { rows.push((reader.line, cells)) }
   rows
 }
 
 // Returns the rows below the headings. An `optional` column that's missing reads as blank, and
 // columns that weren't asked for are ignored.
 pub fn parse(bytes: [u8], required: [Column], optional: [Column] = []) -> List<Row> {
-  rows = filled_rows(decode(bytes))
+  rows = filled_rows(decode(bytes), required)
   (heading_line, headings) = rows.first()
     else fail Problem { line: 1, message: "the file is empty" }
   places =

@@ -15,6 +15,7 @@ test "columns are found by their headings, and blank rows are passed over" {
 
 test "commas in a column of notes aren't taken for the separator" {
   expect cells_of("Plan;Début;Notes (son, VFX, texte, divers)\na;1;son, VFX\n") == ["2: a 1"]
+  expect cells_of("shot\tnote;plan;\tfirst\na\tnote\t1\n") == ["2: a 1"]
 }
 
 table Mark  | written: Str {
