@@ -28,6 +28,16 @@ test "a split is no move, until its pieces change places" {
   expect moved("a b", "a:41-100 a:1-40 b") == "0>1"
 }
 
+test "a few frames in common don't hide a move" {
+  expect moved("a:1-50 b a:51-100", "a:50-100 b a:1-51") == "2>0 0>2"
+  expect moved("a b", "a:50-100 a:1-50 b") == "0>1"
+  expect moved("a b c a:1-5", "b c a") == "0>2"
+}
+
+test "cutting away a little later is no move" {
+  expect moved("a:1-50 b:1-5 a:51-100", "a:1-60 b:1-5 a:61-100") == ""
+}
+
 test "reuse is no move" {
   expect moved("a b c", "c a b c a") == ""
   expect moved("a b:1-5", "a b:1-5 a:1-30 a:31-60 a:61-90") == ""
