@@ -104,6 +104,40 @@ test "a shuffle of split pieces moves as few frames as can explain it" (
   expect listed.sum(at => sizes[at]) == fewest_moved(shuffle, sizes)
 }
 
+// A piece's length in thousands of frames, what it gains at each end, and its rank in a shuffle.
+data Part { extra: Small, head: Small, tail: Small, rank: Small }
+
+fn Part.length(self) -> Int { 1000 * (@extra + 1) }
+
+// Lays the parts end to end, with `per_shot` of them in each shot.
+fn laid_out(parts: [Part], per_shot: Int) -> List<Piece> {
+  List.filled_by(parts.size, at => {
+    first = parts[..at].sum(each => each.length())
+    Piece("{at / per_shot}", Span { first, last: first + parts[at].length() - 1 })
+  })
+}
+
+fn Part.extended(self, piece: Piece) -> Piece {
+  Piece(piece.name, Span { first: piece.span.first - @head, last: piece.span.last + @tail })
+}
+
+// Returns each shot in one piece.
+fn joined(split: [Piece]) -> List<Piece> {
+  split.group_by(piece => piece.shot).map((shot, own) => {
+    Piece(shot, Span { first: own[0].span.first, last: own[own.size - 1].span.last })
+  })
+}
+
+test "the pieces that aren't listed are in their old order" (parts: [Part; 6], was_split: Bool) {
+  split = laid_out(parts, 2)
+  shuffle = List.filled_by(6, at => at).sorted_by(at => parts[at].rank)
+  earlier = if was_split { split } else { joined(split) }
+  found = moves(earlier, shuffle.map(at => parts[at].extended(split[at])))
+  listed = found.map(each => shuffle[each.now])
+  expect shuffle.filter(at => not listed.has(at)).is_sorted()
+  expect listed.is_empty() == shuffle.is_sorted()
+}
+
 test "extending pieces, and adding flashbacks and new shots, moves nothing" (
   drawn: List<(Shot, Small, Small, Small)>,
   added: List<(Small, Small, Small)>,
