@@ -57,5 +57,7 @@ SPEC.md is a brief, so these were decided without the owner.
 - The pieces listed as moved are those with the fewest frames that explain the new order. So if a
   long shot jumps over a short one, the short one is listed. A piece that only repeats frames which
   are still in place is reused, and not moved.
+- A piece that's only partly in its old place has moved if at least as many of its frames have left
+  their place as have kept it. So extending it by a few frames neither hides a move nor makes one.
 - A piece has "merely moved" if none of its frames is new work in any department, counting its spare
   frames when they're owed. Some may still be scheduled.

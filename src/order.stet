@@ -80,12 +80,34 @@ fn longest_run(matches: [List<Match>]) -> List<Match> {
   found.reversed()
 }
 
-// Whether a match lies between its neighbors in `run`. It may overlap them, as split pieces can.
-fn is_in_place(run: [Match], found: Match) -> Bool {
-  before = run.get(run.partition_point(each => each.now < found.now) - 1)
-  after = run.get(run.partition_point(each => each.now <= found.now))
-  not (before is some(left) and found.end() < left.start())
-    and not (after is some(right) and right.end() < found.start())
+// Returns the frames of a match that lie between its neighbors in `run`. They may overlap those, as
+// split pieces can.
+fn part_in_place(run: [Match], found: Match) -> Span? {
+  before = run.get(run.partition_point(each => each.now < found.now) - 1) else found
+  after = run.get(run.partition_point(each => each.now <= found.now)) else found
+  start = max(found.start(), before.start())
+  end = min(found.end(), after.end())
+  if start <= end { Span { first: start.1, last: end.1 } } else { none }
+}
+
+// Returns the frames of each earlier piece that `matches` show in their old place.
+fn frames_in_place(earlier: [Piece], run: [Match], matches: [List<Match>]) -> List<FrameSet> {
+  var shown = List.filled(earlier.size, FrameSet.of([]))
+  for choices in matches {
+    for each in choices {
+      if part_in_place(run, each) is some(span) { shown[each.was].add(span) }
+    }
+  }
+
+  shown
+}
+
+// Whether more of a piece's frames have kept their place than have left one. A frame that's `shown`
+// in its old place by another piece has done neither.
+fn stays(run: [Match], choices: [Match], shown: [FrameSet]) -> Bool {
+  kept = FrameSet.of(choices.filter_map(each => part_in_place(run, each)))
+  gone = FrameSet.of(choices.flat_map(each => shown[each.was].gaps_in(each.span).spans))
+  kept.count() > gone.without(kept).count()
 }
 
 // A piece has moved if it's out of order, unless it only repeats frames that are still in place.
@@ -94,15 +116,9 @@ pub fn moves(earlier: [Piece], cut: [Piece]) -> List<Move> {
 
   matches = matches_of(earlier, cut)
   run = longest_run(matches)
-  var still_shown = List.filled(earlier.size, FrameSet.of([]))
-  for choices in matches {
-    for each in choices {
-      if is_in_place(run, each) { still_shown[each.was].add(each.span) }
-    }
-  }
-
-  matches.filter(choices => not choices.any(each => is_in_place(run, each))).filter_map(choices => {
-    gone = try choices.first_where(each => not still_shown[each.was].gaps_in(each.span).is_empty())
+  shown = frames_in_place(earlier, run, matches)
+  matches.filter(choices => not stays(run, choices, shown)).filter_map(choices => {
+    gone = try choices.first_where(each => not shown[each.was].gaps_in(each.span).is_empty())
     Move { now: gone.now, was: gone.was }
   })
 }
