@@ -44,6 +44,12 @@ test "reuse is no move" {
   expect moved("a:1-50 a:51-100 b", "a b a:60-70 a:10-20") == ""
 }
 
+test "an old place is given to the piece that had it, and not to its flashback too" {
+  expect moved("a b c d", "d a b d:1-10 c") == "3>0"
+  expect moved("a b c d e a:1-10", "b a:1-10 c d a e") == "5>1 0>4"
+  expect moved("a:1-50 b a:51-100", "a:50-100 a:1-40 b") == "2>0"
+}
+
 type Shot = a | b | c
 type Small = Int where 0 <= it <= 9
 
