@@ -142,6 +142,30 @@ test "the pieces that aren't listed are in their old order" (parts: [Part; 6], w
   listed = found.map(each => shuffle[each.now])
   expect shuffle.filter(at => not listed.has(at)).is_sorted()
   expect listed.is_empty() == shuffle.is_sorted()
+  expect found.map(each => each.was) == listed.map(at => if was_split { at } else { at / 2 })
+}
+
+// A piece's rank in the earlier edit, if it was there, and in the latest one.
+data Ranks { was: Small?, now: Small }
+
+test "shots and their flashbacks are shuffled, and each is traced to its own place" (
+  drawn: [(Small, Small, Ranks); 4],
+) {
+  var ranked = List<(Piece, Ranks)>()
+  for at, (now, first, ranks) in drawn {
+    ranked.push((Piece("{at}", Span { first, last: first + 9 }), ranks))
+    ranked.push((Piece("{at}", Span { first: 0, last: 99 }), Ranks { was: 2 * at + 1, now }))
+  }
+
+  earlier = ranked
+    .filter_map(((piece, ranks)) => (piece, try ranks.was))
+    .sorted_by(each => each.1)
+    .map(each => each.0)
+  cut = ranked.sorted_by(each => each.1.now).map(each => each.0)
+  found = moves(earlier, cut)
+  for each in found { expect earlier[each.was] == cut[each.now] }
+  unlisted = cut.filter(piece => not found.any(each => cut[each.now] == piece))
+  expect unlisted.filter(piece => piece.span.count() == 100).map(piece => piece.shot).is_sorted()
 }
 
 test "extending pieces, and adding flashbacks and new shots, moves nothing" (
