@@ -56,7 +56,8 @@ SPEC.md is a brief, so these were decided without the owner.
   stopped and wasted frames are given as their tracker row has them.
 - The pieces listed as moved are those with the fewest frames that explain the new order. So if a
   long shot jumps over a short one, the short one is listed. A piece that only repeats frames which
-  are still in place is reused, and not moved.
+  are still in place, or which moved with a longer piece, is reused, and not moved.
+- A moved piece's old place is the one that gives it the most frames, of those that no other has.
 - A piece that's only partly in its old place has moved if at least as many of its frames have left
   their place as have kept it. So extending it by a few frames neither hides a move nor makes one.
 - A piece has "merely moved" if none of its frames is new work in any department, counting its spare

@@ -12,6 +12,9 @@ data Match { now: Int, was: Int, span: Span }
 fn Match.start(self) -> (Int, Int) { (@was, @span.first) }
 fn Match.end(self) -> (Int, Int) { (@was, @span.last) }
 
+// `held` has some frames of each earlier piece. Returns those of this match that it lacks.
+fn Match.outside(self, held: [FrameSet]) -> FrameSet { held[@was].gaps_in(@span) }
+
 // Stands in for a previous edit: each shot, whole, where the tracker first lists it.
 pub fn of_tracker(tracker: [Work]) -> List<Piece> {
   whole = Span { first: Int.min_value(), last: Int.max_value() }
@@ -106,21 +109,51 @@ fn frames_in_place(earlier: [Piece], run: [Match], matches: [List<Match>]) -> Li
 // in its old place by another piece has done neither.
 fn stays(run: [Match], choices: [Match], shown: [FrameSet]) -> Bool {
   kept = FrameSet.of(choices.filter_map(each => part_in_place(run, each)))
-  gone = FrameSet.of(choices.flat_map(each => shown[each.was].gaps_in(each.span).spans))
+  gone = FrameSet.of(choices.flat_map(each => each.outside(shown).spans))
   kept.count() > gone.without(kept).count()
 }
 
-// A piece has moved if it's out of order, unless it only repeats frames that are still in place.
+// Gives a piece an old place for each of its frames that has one free, and returns its main one.
+fn take_place(earlier: [Piece], choices: [Match], edit taken: [FrameSet]) -> Match? {
+  claim if result is some(chosen) { choices.has(chosen) }
+
+  // In a tie, a flashback came from a piece just like it, and not from the whole shot.
+  likeliest = choices
+    .filter(each => not each.outside(taken).is_empty())
+    .sorted_by(each => (-each.outside(taken).count(), each.span != earlier[each.was].span))
+  var placed = FrameSet.of([])
+  for each in likeliest {
+    frames = each.outside(taken).without(placed)
+    taken[each.was].add_all(frames)
+    placed.add_all(frames)
+  }
+
+  likeliest.first()
+}
+
+// A piece has moved if it's out of order, unless it only repeats frames that others account for.
 pub fn moves(earlier: [Piece], cut: [Piece]) -> List<Move> {
   claim every each in result { share_frames(earlier, each.was, cut, each.now) }
 
   matches = matches_of(earlier, cut)
   run = longest_run(matches)
   shown = frames_in_place(earlier, run, matches)
-  matches.filter(choices => not stays(run, choices, shown)).filter_map(choices => {
-    gone = try choices.first_where(each => not shown[each.was].gaps_in(each.span).is_empty())
-    Move { now: gone.now, was: gone.was }
-  })
+  var taken = frames_in_place(earlier, run, matches.filter(choices => stays(run, choices, shown)))
+
+  // The longest go first, so that a shot gets its old place and a new flashback of it doesn't.
+  displaced = matches
+    .filter(choices => not stays(run, choices, shown))
+    .sorted_by(choices => -FrameSet.of(choices.map(each => each.span)).count())
+  var found = List<Move>()
+  for choices in displaced {
+    // A piece stays after all if others have accounted for the frames that left their place.
+    has_moved = not stays(run, choices, taken)
+    if take_place(earlier, choices, edit taken) is some(place) and has_moved {
+      found.push(Move { now: place.now, was: place.was })
+    }
+  }
+
+  found.sorted_by(each => each.now)
 }
 
 // Frames of the piece at index `now` that the edit has already shown.

@@ -48,6 +48,8 @@ test "an old place is given to the piece that had it, and not to its flashback t
   expect moved("a b c d", "d a b d:1-10 c") == "3>0"
   expect moved("a b c d e a:1-10", "b a:1-10 c d a e") == "5>1 0>4"
   expect moved("a:1-50 b a:51-100", "a:50-100 a:1-40 b") == "2>0"
+  expect moved("a b:1-200 c a:1-5", "b:1-200 a c a") == "0>1"
+  expect moved("a b c a:1-5", "b a:1-5 c") == "3>1"
 }
 
 type Shot = a | b | c
