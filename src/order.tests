@@ -52,6 +52,12 @@ test "an old place is given to the piece that had it, and not to its flashback t
   expect moved("a b c a:1-5", "b a:1-5 c") == "3>1"
 }
 
+test "a shot counts for all its frames, though its pieces are joined or overlap" {
+  expect moved("a:1-50 x a:51-100 b:1-20", "a b:1-20 a:60-90") == ""
+  expect moved("a b:1-20", "a:1-50 a:50-100 b:1-20 a:60-90") == ""
+  expect moved("a:1-50 a:51-100 b:1-60", "b:1-60 a") == "2>0"
+}
+
 type Shot = a | b | c
 type Small = Int where 0 <= it <= 9
 
