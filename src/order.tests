@@ -153,6 +153,37 @@ test "the pieces that aren't listed are in their old order" (parts: [Part; 6], w
   expect found.map(each => each.was) == listed.map(at => if was_split { at } else { at / 2 })
 }
 
+test "the fewest frames move, however a shot is cut into pieces" (
+  parts: [Part; 6],
+  was_split: Bool,
+) {
+  split = laid_out(parts, each(2, 3, 6))
+  shuffle = List.filled_by(6, at => at).sorted_by(at => parts[at].rank)
+  earlier = if was_split { split } else { joined(split) }
+  found = moves(earlier, shuffle.map(at => parts[at].extended(split[at])))
+  expect_fewest(found, shuffle, parts.map(each => each.length()))
+}
+
+test "the fewest frames move when split shots are joined" (parts: [Part; 8], cutaways: [Bool; 8]) {
+  split = laid_out(parts, 2)
+  var earlier = List<Piece>()
+  for at, piece in split {
+    earlier.push(parts[at].extended(piece))
+    if cutaways[at] { earlier.push(Piece("dropped", piece.span)) }
+  }
+
+  wholes = joined(split)
+  shuffle = List.filled_by(4, at => at).sorted_by(at => parts[at].rank)
+  found = moves(earlier, shuffle.map(at => wholes[at]))
+  expect_fewest(found, shuffle, wholes.map(piece => piece.span.count()))
+}
+
+fn expect_fewest(found: [Move], shuffle: [Int], sizes: [Int]) {
+  listed = found.map(each => shuffle[each.now])
+  expect shuffle.filter(at => not listed.has(at)).is_sorted()
+  expect listed.sum(at => sizes[at]) == fewest_moved(shuffle, sizes)
+}
+
 // A piece's rank in the earlier edit, if it was there, and in the latest one.
 data Ranks { was: Small?, now: Small }
 
