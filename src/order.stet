@@ -47,31 +47,66 @@ fn matches_of(earlier: [Piece], cut: [Piece]) -> List<List<Match>> {
 // A run of matches that are in the same order in both. `before` is the index of the rest of it.
 data Run { last: Match, frames: Int, before: Int? }
 
+// Extends the run at index `before` by the frames of `last` that come after frame `reached`.
+fn extend(runs: [Run], before: Int, last: Match, reached: Int) -> Run {
+  gained = min(last.span.count(), last.span.last - reached)
+  Run { last, frames: runs[before].frames + gained, before }
+}
+
+// Returns the longest run that adds `last` to one of the `best`, or to none.
+fn run_to(last: Match, runs: [Run], best: [Int]) -> Run {
+  start = best.partition_point(at => runs[at].last.end() < last.start())
+  end = best.partition_point(at => runs[at].last.end() < last.end())
+  before = best.get(start - 1)
+  var longest = Run {
+    last,
+    frames: last.span.count() + (before.map(at => runs[at].frames) else 0),
+    before,
+  }
+
+  // These end inside `last`, as when a shot is split with some frames in both halves.
+  for at in best[start..end] {
+    run = extend(runs, at, last, runs[at].last.span.last)
+    if run.frames > longest.frames { longest = run }
+  }
+
+  longest
+}
+
+// Adds the run at index `new` to `best`, unless one there is as long and ends no later.
+fn offer(runs: [Run], new: Int, edit best: List<Int>) {
+  run = runs[new]
+  rival = best.get(best.partition_point(at => runs[at].last.end() <= run.last.end()) - 1)
+  if rival is some(at) and runs[at].frames >= run.frames { return }
+  start = best.partition_point(at => runs[at].last.end() < run.last.end())
+  best.remove_range(start, best.partition_point(at => runs[at].frames <= run.frames))
+  best.insert(start, new)
+}
+
 // Returns the run with the most frames. Counting pieces instead would let a few short flashbacks
 // outweigh the scene that they come from.
 fn longest_run(matches: [List<Match>]) -> List<Match> {
+  surviving = Set.of(matches.flat_map(choices => choices.map(each => each.was))).keys().sorted()
+
   // `best` has the runs that are worth extending. Each ends later and is longer than the last.
   var runs = List<Run>(), best = List<Int>()
   for choices in matches {
-    // A piece has only one place in a run, so its matches mustn't extend each other.
-    extended = choices.map(last => {
-      before = best.get(best.partition_point(at => runs[at].last.end() < last.start()) - 1)
-      Run { last, frames: last.span.count() + (before.map(at => runs[at].frames) else 0), before }
-    })
+    first_new = runs.size
+    for at, last in choices {
+      var run = run_to(last, runs, best)
 
-    for run in extended {
-      start = best.partition_point(at => runs[at].last.end() < run.last.end())
-      if start > 0 and runs[best[start - 1]].frames >= run.frames { continue }
-      if best.get(start) is some(at)
-          and runs[at].last.end() == run.last.end()
-          and runs[at].frames >= run.frames {
-        continue
+      // A piece has only one place in a run. So its matches only extend each other if it joins
+      // earlier pieces that have nothing left between them.
+      if choices.get(at - 1) is some(previous)
+          and surviving[surviving.partition_point(was => was <= previous.was)] == last.was {
+        joined = extend(runs, runs.size - 1, last, previous.span.last)
+        if previous.span.last < last.span.last and joined.frames > run.frames { run = joined }
       }
 
-      best.remove_range(start, best.partition_point(at => runs[at].frames <= run.frames))
-      best.insert(start, runs.size)
       runs.push(run)
     }
+
+    for new in first_new..runs.size { offer(runs, new, edit best) }
   }
 
   var found = List<Match>(), next = best.last()
