@@ -82,6 +82,15 @@ pub fn Pairing.unlinked() -> Pairing {
 pub fn Pairing.new(links: [Link], tracker: [Work]) -> Pairing {
   claim if succeeds { result.follows(links) }
 
+  // A tracker row is never taken for other drawings unless its link says so.
+  claim if succeeds {
+    every link in links {
+      if link.elsewhere is none and tracker.any(row => row.piece.shot == link.shot) {
+        link.source == link.shot and link.offset == 0
+      }
+    }
+  }
+
   // A link from a shot to itself, with no offset, only says what's true without it.
   moving = links.filter(link => link.shot != link.source or link.offset != 0)
   refuse_repeats(links)
