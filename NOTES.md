@@ -9,15 +9,25 @@ SPEC.md is a brief, so these were decided without the owner.
   never wasted or stopped, and a missing one isn't owed, unless `--owe-handles` is given. There are
   8 at each end unless `--handles` says otherwise.
 - **How is a renamed, split or reused shot known?** By a links file that the coordinator keeps.
-  Nothing is paired by a guess from its name.
+  Nothing is paired by a guess from its name. A new shot that takes a tracked name with no link
+  can't be told from a reuse. The alternative is to ask for a link for every reused source too.
 - **Moved from where?** From the previous edit if it's given, and otherwise from the order in which
-  the tracker first lists its shots. That misleads if the tracker is sorted by artist.
-- **Who gets new work?** The artist whose frames in that shot and department are nearest.
+  the tracker first lists its shots. That misleads if the tracker is sorted by artist. Linked names
+  count as one shot there, so a split shot with another between its pieces is listed as a move, even
+  if the tracker has the same order. The alternative is a place for each name, which would make a
+  move of any renamed shot whose new rows were added at the end.
+- **Which names and numbers does the previous edit use?** The tracker's: a link marked `other`
+  doesn't apply to it, and any other link does. If that's wrong for a shot, its moves are missed or
+  wrong, though no work changes. The alternative is a links file for the previous edit.
+- **Who gets new work?** The artist whose frames in that shot and department are nearest. A row's
+  status doesn't count, so it can be one that's told to stop. The alternative is to prefer finished
+  rows, and then ongoing ones.
 - **Is unfinished work on finished frames a retake?** It's taken as work done twice, and listed to
   stop. For a retake, change the status of the finished row.
 - **What if one artist has the same frames in two unfinished rows?** Under the same shot name, the
   second row isn't listed to stop, since that would read as "go on" and "stop" at once. So the report
-  doesn't point out such a row. Two unassigned rows are treated the same way.
+  doesn't point out such a row. Two unassigned rows are treated the same way. If the frames are to
+  stop, each row has its line, and To stop counts both. The alternative is a list of duplicate rows.
 
 ## Rules that must always hold
 1. Every frame in the edit is either finished or owed for each department, and never both.
@@ -40,8 +50,6 @@ SPEC.md is a brief, so these were decided without the owner.
 - An option can only be given once, so all the links go in one file.
 - An edit with no pieces is refused, as a failed export. An empty tracker is accepted.
 - A shot can have only one link. Links may form a chain, but not a circle. A blank offset is 0.
-- The previous edit's names are read as the tracker's are, so a link marked `other` doesn't apply
-  to them.
 - A canceled shot is listed under each name that the tracker has for it. After a link marked `other`,
   the edit may be using that name for another shot.
 - A shot whose drawings are reused isn't canceled, even if its own name has left the edit.

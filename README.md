@@ -18,7 +18,7 @@ That prints [example/report.txt](example/report.txt). To ship it, `stet release 
 | `--owe-handles` | Counts missing spare frames as owed too. |
 
 It exits with 0 after a report, 1 for a file that it can't read or understand (it gives the line),
-and 2 for a wrong command line.
+2 for a wrong command line, and 3 if the report couldn't be written.
 
 ## The files
 They're CSV, with commas, semicolons or tabs, in UTF-8 or Windows-1252. The first row has the
@@ -46,16 +46,22 @@ If a linked name is also in the tracker, or is a source, the link has to say wha
 a column `elsewhere` (ailleurs). Write `same` (même) if it's this shot, as when work was logged
 under the new name. Write `other` (autre) if it's a shot that had the name before a renumbering.
 
+If a brand-new shot takes a name that the tracker has, link it to an unused name and mark it
+`other`. Otherwise it's taken for the old shot, whose frames may be finished.
+
 ## What's proved
 The proofs begin with the rows that were read from the files, and end with the report's lines and
 totals, before those are laid out as text. They're about runs that reach a report. Most are stated
 in [src/rules.stet](src/rules.stet).
 
 **Links**
-- If the links are accepted, both ends of each lead to the same drawings: in the edit, and unless
-  it's marked `other`, in the tracker too. A name with no link stands for itself.
-- A tracked shot is canceled exactly when the edit has no piece of it, under any name that leads to
-  it. No line says "shot canceled" of another shot.
+- If the links are accepted, each one's shot leads to the drawings that its source stands for in the
+  tracker. That holds in the edit, and unless it's marked `other`, in the tracker too. A name with
+  no link stands for itself.
+- A link that changes a name in the tracker is only accepted if it says `same` or `other`.
+- The names listed as canceled are exactly the tracker's names for the shots that the edit has no
+  piece of, under any name. No line says "shot canceled" of another shot.
+- A name in the edit is never listed as canceled, unless its link is marked `other`.
 
 **What's owed**
 - In each department, every frame of the edit is either finished in the tracker or on one line of
@@ -79,7 +85,8 @@ in [src/rules.stet](src/rules.stet).
 - A finished frame is listed as wasted, once, exactly when it's neither in the edit nor spare.
 
 **Moves**
-- A piece that's found to have moved shares frames with the piece at its old place.
+- A piece that's found to have moved shares frames with the piece at its old place. Finding the
+  moves is only tested.
 - The check behind "merely moved" passes exactly when every department has a row for each frame
   that the piece needs.
 
@@ -87,12 +94,15 @@ in [src/rules.stet](src/rules.stet).
 - The printed text. Generated files go through the whole command, and its lines of work, totals,
   canceled shots and reused frames are compared with a slow model, a frame at a time. So are the
   edit's names in the notes on new work, and the note "merely moved".
-- Also on generated input: reading the tracker and stopping at a bad row, refusing circles of links
-  and accepting other chains, which row keeps a frame that several have, and stopping duplicate
-  work on spare frames that aren't owed.
-- Which pieces moved, on generated edits. A shuffle of whole or split pieces moves the fewest frames.
-  Trimming, extending, renaming or adding flashbacks moves nothing. An edit that both shuffles and
-  reuses pieces only has examples.
-- By examples: headings, encodings and spellings, refusing unclear links, a tie between two artists,
-  notes such as "extend the tail", the hints at missing links, and the list of pairs.
-- `test/large.sh` checks the totals for 20,000 shots, and for one shot in 50,000 pieces.
+- Also on generated input: reading the tracker and stopping at a bad row, encodings, separators and
+  matching names, refusing circles of links and accepting other chains, which row keeps a frame that
+  several have, and stopping duplicate work on spare frames that aren't owed.
+- Which pieces moved, on generated edits. A shuffle of whole, split, overlapping or joined pieces
+  moves the fewest frames. Shuffled shots and flashbacks are traced to their own old places. An edit
+  moves nothing if it only trims, only renames, or only extends pieces and adds flashbacks.
+- By examples: headings, French words, the command line, refusing an unclear link from a source's
+  name, a tie between two artists, notes such as "extend the tail", the hints at missing links, and
+  the list of pairs.
+- `test/large.sh` checks the totals for 20,000 shots, and for one shot in 50,000 pieces. With
+  links or `--previous`, the time grows with the square of the number of pieces in one shot. With
+  `--previous` the memory does too, if those pieces all show the same frames.

@@ -152,6 +152,15 @@ test "a name that has passed to another shot doesn't bring its frames along" wit
   })
 }
 
+test "a new shot can take an old name, by a link to an unused one" with scenarios {
+  with_files("b,1,20\nc,1,20", "b,layout,Ana,1,20,done", () => {
+    link("c,b,0,\nb,b_new,0,other")
+    expect rows_under("FRAMES BY DEPARTMENT", linked)[0] == "layout 40 20 20 0 0 0"
+    expect rows_under("NEW", linked)[0]
+      == "layout (unassigned) b_new 1-20 20 not started, for b 1-20"
+  })
+}
+
 test "a canceled shot is listed under the tracker's name for it" with scenarios {
   with_files("sh050,1,20", "sh040,color,Ana,1,20,done\nsh055,color,Bo,1,20,wip", () => {
     link("sh055,sh050,0,same\nsh050,sh040,0,other")
