@@ -186,6 +186,44 @@ test "a move is listed, and changes no work" with scenarios {
   })
 }
 
+const three_shots = [("s010", 40), ("s020", 30), ("s030", 20)]
+  .flat_map(((shot, last)) => {
+    ["layout,Ana", "animation,Bo", "color,Cy"].map(who => "{shot},{who},1,{last},finished\n")
+  })
+  .join("")
+
+// The tracker's s030 has gone to the front, and all three shots have been renumbered.
+fn with_renumbering(scene: fn()) {
+  with_files("s010,1,20\ns020,1,40\ns030,1,30", three_shots, () => {
+    link("s010,s030,0,other\ns020,s010,0,other\ns030,s020,0,other")
+    scene()
+  })
+}
+
+fn unclear_name(place: Str, name: Str) -> CommandResult {
+  refusal(
+    "{place}: {name} has a link marked other, so it's unclear what it means here. "
+      + "Give this edit's links with --previous-links: only headings, if it uses the tracker's names"
+  )
+}
+
+test "a renumbered name in the previous edit isn't guessed at" with scenarios {
+  with_renumbering(() => {
+    expect run_command("edit.csv tracker.csv --links links.csv --previous edit.csv")
+      == unclear_name("edit.csv:2", "s010")
+    write_file("old.csv", "shot,first,last\ns005,1,9\n\ns030,1,20\ns010,1,40")
+    expect run_command("edit.csv tracker.csv --links links.csv --previous old.csv")
+      == unclear_name("old.csv:4", "s030")
+  })
+}
+
+test "a renumbered edit hasn't moved since itself" with scenarios {
+  with_renumbering(() => {
+    options = "--links links.csv --previous edit.csv --previous-links links.csv"
+    expect rows_under("MOVED, COMPARED WITH THE PREVIOUS", options).is_empty()
+  })
+}
+
 test "a shot that's tracked under a linked name has its place in the old order" with scenarios {
   with_files("c,1,10\na,1,50", "a,layout,Ana,1,50,done\nc,layout,Bo,1,10,done", () => {
     link("c,b,10,same")
