@@ -1,7 +1,7 @@
 // These tests run the real main on a simulated machine.
 import server/scenarios { CommandResult, run_command, write_file }
 import ./episode { Department }
-import ./model { Entry, Episode, Fate, Name }
+import ./model { Entry, Episode, Fate, Name, Previous }
 
 const example_edit: [u8] = embed "../example/edit.csv"
 const example_tracker: [u8] = embed "../example/tracker.csv"
@@ -253,10 +253,14 @@ test "a split with no link isn't paired, but is pointed out" with scenarios {
   })
 }
 
-fn report_for(drawn: Episode, options: Str = "") -> Text {
+fn write_files(drawn: Episode) {
   write_file("edit.csv", drawn.edit_file())
   write_file("tracker.csv", drawn.tracker_file())
   write_file("links.csv", drawn.links_file())
+}
+
+fn report_for(drawn: Episode, options: Str = "") -> Text {
+  write_files(drawn)
   result = run_command("edit.csv tracker.csv --links links.csv {drawn.options()} {options}")
   expect result.stderr == "" and result.exit_code == 0
   result.stdout
@@ -381,6 +385,67 @@ test "renaming and renumbering shots moves nothing" (drawn: Episode) with scenar
   scenarios.run(main, autostart: false, () => {
     write_file("old.csv", drawn.previous_file())
     expect cells_under(report_for(drawn, "--previous old.csv"), "MOVED").is_empty()
+  })
+}
+
+const with_previous = "--previous old.csv --previous-links old-links.csv"
+
+fn report_since(drawn: Episode, earlier: Episode) -> Text {
+  write_file("old.csv", earlier.edit_file())
+  write_file("old-links.csv", earlier.links_file())
+  report_for(drawn, with_previous)
+}
+
+fn places_moved(printed: Str) -> List<Text> {
+  cells_under(printed, "MOVED").map(cells => "{cells[0]}>{cells[1]}")
+}
+
+test "what moved depends on the drawings, whatever each edit calls them" (
+  drawn: Episode,
+  previous: Previous,
+) with scenarios {
+  scenarios.run(main, autostart: false, () => {
+    printed = report_since(drawn, drawn.as_of(previous))
+    write_file("edit.csv", drawn.unlinked_file(drawn))
+    write_file("old.csv", drawn.unlinked_file(drawn.as_of(previous)))
+    unlinked = run_command("edit.csv tracker.csv --previous old.csv").stdout
+    expect places_moved(printed) == places_moved(unlinked)
+  })
+}
+
+test "an edit compared with itself has no moves" (drawn: Episode) with scenarios {
+  scenarios.run(main, autostart: false, () => {
+    expect places_moved(report_since(drawn, drawn)).is_empty()
+  })
+}
+
+test "the previous edit and its links change nothing but the moves" (
+  drawn: Episode,
+  previous: Previous,
+) with scenarios {
+  scenarios.run(main, autostart: false, () => {
+    printed = report_since(drawn, drawn.as_of(previous))
+    alone = report_for(drawn)
+    expect printed.cut_text("MOVED").0 == alone.cut_text("MOVED").0
+    expect printed.cut_text("REUSED").1 == alone.cut_text("REUSED").1
+  })
+}
+
+test "a previous edit needs its links exactly when it has a renumbered name" (
+  drawn: Episode,
+  cut: model.Cut,
+) with scenarios {
+  scenarios.run(main, autostart: false, () => {
+    earlier = drawn.as_of(Previous { cut, links: [none; 4] })
+    write_files(drawn)
+    write_file("old.csv", earlier.edit_file())
+    result =
+      run_command("edit.csv tracker.csv --links links.csv {drawn.options()} --previous old.csv")
+    if cut.find_where(clip => drawn.is_renumbered(clip.name)) is some(at) {
+      expect result == unclear_name("old.csv:{at + 2}", cut[at].name.name)
+    } else {
+      expect result == CommandResult { stdout: report_since(drawn, earlier) }
+    }
   })
 }
 

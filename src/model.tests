@@ -27,6 +27,9 @@ pub data Episode {
   are_owed: Bool,
 }
 
+// A previous edit, with the links as they stood for it.
+pub data Previous { cut: Cut, links: [Link?; 4] }
+
 // A frame, in the name and numbers that its links lead to.
 data Drawing { shot: Name, frame: Int }
 
@@ -68,6 +71,28 @@ pub fn Episode.previous_file(self) -> Text {
   }
 
   text
+}
+
+pub fn Episode.as_of(self, previous: Previous) -> Episode {
+  Episode { ..self, cut: previous.cut, links: previous.links }
+}
+
+// The edit of `version`, in the names and numbers of the drawings that it shows today.
+pub fn Episode.unlinked_file(self, version: Episode) -> Text {
+  var text = "shot,first,last\n"
+  for clip in version.cut {
+    source = version.in_edit(clip.name, clip.first)
+    first = @in_tracker(source.shot, source.frame)
+    text.add("{first.shot.name},{first.frame},{first.frame + clip.extra}\n")
+  }
+
+  text
+}
+
+// Whether a link marked `other` gives the name another source or offset.
+pub fn Episode.is_renumbered(self, name: Name) -> Bool {
+  link = @links[Int(name)] else return false
+  not link.holds_elsewhere(name) and (link.source != name or link.offset != 0)
 }
 
 pub fn Episode.tracker_file(self) -> Text {

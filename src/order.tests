@@ -73,6 +73,13 @@ test "dropping and trimming pieces moves nothing" (drawn: List<(Shot, Small, Sma
   expect moves(earlier, cut).is_empty()
 }
 
+test "an edit hasn't moved since itself, however its pieces overlap" (
+  drawn: List<(Shot, Small, Small)>,
+) {
+  cut = drawn.map(((shot, first, extra)) => Piece(shot.name, Span { first, last: first + extra }))
+  expect moves(cut, cut).is_empty()
+}
+
 // Tries every choice of the pieces that stay in place.
 fn fewest_moved(shuffle: [Int], sizes: [Int]) -> Int {
   var fewest = sizes.sum()
