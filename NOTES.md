@@ -16,9 +16,6 @@ SPEC.md is a brief, so these were decided without the owner.
   count as one shot there, so a split shot with another between its pieces is listed as a move, even
   if the tracker has the same order. The alternative is a place for each name, which would make a
   move of any renamed shot whose new rows were added at the end.
-- **Which names and numbers does the previous edit use?** The tracker's: a link marked `other`
-  doesn't apply to it, and any other link does. If that's wrong for a shot, its moves are missed or
-  wrong, though no work changes. The alternative is a links file for the previous edit.
 - **Who gets new work?** The artist whose frames in that shot and department are nearest. A row's
   status doesn't count, so it can be one that's told to stop. The alternative is to prefer finished
   rows, and then ongoing ones.
@@ -38,6 +35,8 @@ SPEC.md is a brief, so these were decided without the owner.
 6. Nobody is left drawing frames that the edit has dropped.
 7. A row that can't be understood stops the run. It's never skipped or guessed at.
 8. Nobody is told to stop a frame that they're scheduled for under the same name.
+9. An edit compared with itself, through the same links, has no moves.
+10. The previous edit and its links never change what's owed, stopped, wasted or canceled.
 
 ## Other rules
 - Names of shots and artists match whatever their case, but accents count. Invisible characters are
@@ -50,6 +49,8 @@ SPEC.md is a brief, so these were decided without the owner.
 - An option can only be given once, so all the links go in one file.
 - An edit with no pieces is refused, as a failed export. An empty tracker is accepted.
 - A shot can have only one link. Links may form a chain, but not a circle. A blank offset is 0.
+- Whether a previous edit needs `--previous-links` goes by each link as it's written, even if later
+  links lead back to the same frames. A link from a name to itself, with no offset, doesn't count.
 - A canceled shot is listed under each name that the tracker has for it. After a link marked `other`,
   the edit may be using that name for another shot.
 - A shot whose drawings are reused isn't canceled, even if its own name has left the edit.

@@ -14,6 +14,7 @@ That prints [example/report.txt](example/report.txt). To ship it, `stet release 
 |-|-|
 | `--links FILE` | Says where renamed, split and reused shots come from. |
 | `--previous FILE` | The edit before this one, to see what moved. Without it, the old order is the one in which the tracker first lists its shots. |
+| `--previous-links FILE` | The links as they stood for the previous edit. It needs `--previous`, and may be the same file as `--links`. |
 | `--handles N` | The spare frames at each end of a piece, 8 by default. They're never wasted. |
 | `--owe-handles` | Counts missing spare frames as owed too. |
 
@@ -48,6 +49,12 @@ under the new name. Write `other` (autre) if it's a shot that had the name befor
 
 If a brand-new shot takes a name that the tracker has, link it to an unused name and mark it
 `other`. Otherwise it's taken for the old shot, whose frames may be finished.
+
+**The previous links** have the same form. The previous edit goes through them as the latest goes
+through `--links`. The shots and frames that it reaches are then read as the tracker's are, through
+the `--links` that aren't marked `other`. A file with only its headings says that the previous edit
+uses the tracker's names. Without `--previous-links`, a previous edit is refused if it has a name
+that a link marked `other` gives another source or offset.
 
 ## What's proved
 The proofs begin with the rows that were read from the files, and end with the report's lines and
@@ -87,6 +94,8 @@ in [src/rules.stet](src/rules.stet).
 **Moves**
 - A piece that's found to have moved shares frames with the piece at its old place. Finding the
   moves is only tested.
+- If both edits have the same links, a piece is given the same drawings in the previous edit as in
+  the latest.
 - The check behind "merely moved" passes exactly when every department has a row for each frame
   that the piece needs.
 
@@ -100,6 +109,9 @@ in [src/rules.stet](src/rules.stet).
 - Which pieces moved, on generated edits. A shuffle of whole, split, overlapping or joined pieces
   moves the fewest frames. Shuffled shots and flashbacks are traced to their own old places. An edit
   moves nothing if it only trims, only renames, or only extends pieces and adds flashbacks.
+- On generated edits that each have their own links: the moves depend only on the drawings shown, an
+  edit compared with itself has none, and the previous edit changes nothing else in the report. Also
+  when a previous edit is refused for lack of its links.
 - By examples: headings, French words, the command line, refusing an unclear link from a source's
   name, a tie between two artists, notes such as "extend the tail", the hints at missing links, and
   the list of pairs.

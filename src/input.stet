@@ -3,7 +3,7 @@ import text_search
 import unicode
 import ./episode { Department, Piece, Status, Work }
 import ./frames { Span }
-import ./pairing { Elsewhere, Link }
+import ./pairing { Elsewhere, Link, Pairing }
 import ./sheet { Problem, Row }
 
 // Names that differ only in case are one name, which is spelled as it was first seen.
@@ -46,7 +46,7 @@ fn piece_in(row: Row, edit shots: Spellings) -> Piece {
   Piece(shot, Span { first, last })
 }
 
-pub fn parse_edit(bytes: [u8], edit shots: Spellings) -> List<Piece> {
+fn edit_rows(bytes: [u8]) -> List<Row> {
   rows = sheet.parse(bytes, [:shot, :first, :last])
 
   // This is far likelier to be a failed export than an episode with every shot canceled.
@@ -54,7 +54,31 @@ pub fn parse_edit(bytes: [u8], edit shots: Spellings) -> List<Piece> {
     fail Problem { line: 1, message: "the edit lists no pieces" }
   }
 
-  rows.map(row => piece_in(row, edit shots))
+  rows
+}
+
+pub fn parse_edit(bytes: [u8], edit shots: Spellings) -> List<Piece> {
+  edit_rows(bytes).map(row => piece_in(row, edit shots))
+}
+
+// Reads a previous edit that came without its links. It may be from before a renumbering or after
+// it, and a wrong guess would invent some moves and hide others.
+pub fn parse_edit_without_links(
+  bytes: [u8],
+  latest: Pairing,
+  edit shots: Spellings,
+) -> List<Piece> {
+  edit_rows(bytes).map(row => {
+    piece = piece_in(row, edit shots)
+    if latest.renumbers(piece.name) {
+      fail row.problem(
+        "{piece.name} has a link marked other, so it's unclear what it means here. Give this "
+          + "edit's links with --previous-links: only headings, if it uses the tracker's names"
+      )
+    }
+
+    piece
+  })
 }
 
 pub fn parse_tracker(bytes: [u8], edit shots: Spellings) -> List<Work> {

@@ -2,6 +2,7 @@ import cli
 import io
 import system
 import ./comparison { Comparison }
+import ./episode { Piece, Work }
 import ./input
 import ./order
 import ./pairing { Pairing }
@@ -16,11 +17,12 @@ import ./sheet
 data Options {
   cut: cli.File,
   tracker: cli.File,
-  links: cli.File?,          // where renamed, split and reused shots come from
-  previous: cli.File?,       // the edit before this one, to see what moved
-  handles: HandleCount = 8,  // the spare frames to keep at each end of a piece
-  owe_handles: Bool,         // count missing spare frames as owed
-}
+  links: cli.File?,           // where renamed, split and reused shots come from
+  previous: cli.File?,        // the edit before this one, to see what moved
+  previous_links: cli.File?,  // the links as they stood for the previous edit
+  handles: HandleCount = 8,   // the spare frames to keep at each end of a piece
+  owe_handles: Bool,          // count missing spare frames as owed
+} where previous_links is none or previous is not none, "--previous-links needs --previous"
 
 Options is cli.Cli { cut as "EDIT", tracker as "TRACKER" }
 
@@ -33,21 +35,38 @@ fn load<T: Owned>(file: cli.File, parse: fn([u8]) -> T fails sheet.Problem) -> T
   }
 }
 
+fn load_links(links: cli.File?, rows: [Work], edit shots: input.Spellings) -> Pairing {
+  file = links else return Pairing.unlinked()
+  load(file, bytes => Pairing(input.parse_links(bytes, edit shots), rows))
+}
+
+fn load_previous(
+  file: cli.File,
+  links: cli.File?,
+  rows: [Work],
+  latest: Pairing,
+  edit shots: input.Spellings,
+) -> List<Piece> {
+  pieces = if links is none {
+    load(file, bytes => input.parse_edit_without_links(bytes, latest, edit shots))
+  } else {
+    load(file, bytes => input.parse_edit(bytes, edit shots))
+  }
+
+  earlier = load_links(links, rows, edit shots)
+  pieces.map(piece => latest.place_in_previous(piece, earlier))
+}
+
 fn compare(options: Options) -> Text {
   var shots = input.Spellings()
   rows = load(options.tracker, bytes => input.parse_tracker(bytes, edit shots))
   pieces = load(options.cut, bytes => input.parse_edit(bytes, edit shots))
-  pairing = if options.links is some(file) {
-    load(file, bytes => Pairing(input.parse_links(bytes, edit shots), rows))
-  } else {
-    Pairing.unlinked()
-  }
+  pairing = load_links(options.links, rows, edit shots)
 
   handles = Handles { count: options.handles, are_owed: options.owe_handles }
   compared = Comparison(pieces, rows, pairing, handles)
   (earlier, source) = if options.previous is some(file) {
-    previous = load(file, bytes => input.parse_edit(bytes, edit shots))
-    (previous.map(piece => pairing.place_elsewhere(piece)), "THE PREVIOUS EDIT")
+    (load_previous(file, options.previous_links, rows, pairing, edit shots), "THE PREVIOUS EDIT")
   } else {
     (order.of_tracker(compared.tracker), "THE TRACKER'S ORDER")
   }

@@ -224,6 +224,58 @@ test "a renumbered edit hasn't moved since itself" with scenarios {
   })
 }
 
+const with_previous = "--previous old.csv --previous-links old-links.csv"
+
+fn link_previous(rows: Str) {
+  write_file("old-links.csv", "shot,source,offset,elsewhere\n{rows}")
+}
+
+test "a move is found between two renumberings" with scenarios {
+  with_files("s010,1001,1020\ns020,1,30\ns030,1,40", three_shots, () => {
+    link("s010,s030,-1000,other\ns030,s010,0,other")
+    write_file("old.csv", "shot,first,last\ns010,1,20\ns020,1,40\ns030,1,30")
+    link_previous("s010,s030,0,other\ns020,s010,0,other\ns030,s020,0,other")
+    expect rows_under("MOVED", "--links links.csv {with_previous}")
+      == ["3 2 s020 1-30 s010 merely moved"]
+  })
+}
+
+test "previous links with only their headings mean the tracker's names" with scenarios {
+  with_renumbering(() => {
+    write_file("old.csv", "shot,first,last\ns010,1,40\ns020,1,30\ns030,1,20")
+    link_previous("")
+    expect rows_under("MOVED", "--links links.csv {with_previous}")
+      == ["3 1 s010 1-20 (the start) merely moved"]
+  })
+}
+
+test "a previous link's source goes on through today's links, unless they say other"
+    with scenarios {
+  with_files("s030,11,20\ns010,1,40", three_shots, () => {
+    write_file("old.csv", "shot,first,last\ns010,1,40\ny,1001,1010")
+    link_previous("y,x,-1000,")
+    link("x,s030,10,same")
+    expect rows_under("MOVED", "--links links.csv {with_previous}")
+      == ["2 1 s030 11-20 (the start) merely moved"]
+    link("x,s030,10,other")
+    expect rows_under("MOVED", "--links links.csv {with_previous}").is_empty()
+  })
+}
+
+test "previous links are refused as the links are, and need a previous edit" with scenarios {
+  with_files("s010,1,40", three_shots, () => {
+    write_file("old.csv", "shot,first,last\ns010,1,40")
+    link_previous("x,s010,0,\n" + each("x,s020,0,", "s020,s010,0,", "y,y,1,same", "y,s010,one,"))
+    result = run_command("edit.csv tracker.csv {with_previous}")
+    expect result.exit_code == 1 and result.stderr.starts_with("recut: old-links.csv:3: ")
+    expect result == run_command("edit.csv tracker.csv --links old-links.csv")
+    expect run_command("edit.csv tracker.csv --previous-links old-links.csv") == CommandResult {
+      exit_code: 2,
+      stderr: "recut: --previous-links needs --previous (see --help)\n",
+    }
+  })
+}
+
 test "a shot that's tracked under a linked name has its place in the old order" with scenarios {
   with_files("c,1,10\na,1,50", "a,layout,Ana,1,50,done\nc,layout,Bo,1,10,done", () => {
     link("c,b,10,same")
@@ -384,11 +436,10 @@ test "a piece has merely moved only if it has no new work" (drawn: Episode) with
 test "renaming and renumbering shots moves nothing" (drawn: Episode) with scenarios {
   scenarios.run(main, autostart: false, () => {
     write_file("old.csv", drawn.previous_file())
-    expect cells_under(report_for(drawn, "--previous old.csv"), "MOVED").is_empty()
+    link_previous("")
+    expect cells_under(report_for(drawn, with_previous), "MOVED").is_empty()
   })
 }
-
-const with_previous = "--previous old.csv --previous-links old-links.csv"
 
 fn report_since(drawn: Episode, earlier: Episode) -> Text {
   write_file("old.csv", earlier.edit_file())
@@ -453,9 +504,9 @@ test "shuffling the edit changes nobody's work" (drawn: Episode, ranks: [u8; 6])
   scenarios.run(main, autostart: false, () => {
     shuffle = List.filled_by(drawn.cut.size, at => at).sorted_by(at => (ranks[at], -at))
     write_file("old.csv", drawn.previous_file())
+    link_previous("")
     before = report_for(drawn)
-    after =
-      report_for(Episode { ..drawn, cut: shuffle.map(at => drawn.cut[at]) }, "--previous old.csv")
+    after = report_for(Episode { ..drawn, cut: shuffle.map(at => drawn.cut[at]) }, with_previous)
     expect cells_under(after, "FRAMES BY DEP") == cells_under(before, "FRAMES BY DEP")
     for (_, title) in listings {
       // The lines, and the names in a note, are in the edit's order.

@@ -11,6 +11,8 @@ pub data Link { line: Int, shot: Text, source: Text, offset: Int, elsewhere: Els
 data Origin { shot: Text, offset: Int }
 
 pub type Pairing { in_edit: Map<Text, Origin>, in_tracker: Map<Text, Origin> }
+  // A name in the edit leads to the end of its chain of links.
+  claim every name: Text { not @in_tracker.has(shot_for(@in_edit, name)) }
 
 // Frame n of `name` is frame n + `offset_for` of `shot_for`.
 spec fn shot_for(origins: Map<Text, Origin>, name: Str) -> Str {
@@ -96,17 +98,12 @@ pub fn Pairing.new(links: [Link], tracker: [Work]) -> Pairing {
   refuse_repeats(links)
   refuse_ambiguity(moving, tracker)
   in_tracker = follow_all(moving.filter(link => link.elsewhere != :other))
-  in_edit = Map.of(moving, link => (link.shot, through(link, origin_of(in_tracker, link.source))))
-  prove moving.all_distinct(link => link.shot)
-  prove every name, _ in in_edit {
-    any link in moving { link.shot == name }
-  }
-
+  in_edit = follow_once(moving, in_tracker)
   prove every name, _ in in_tracker {
     any link in moving { link.shot == name and link.elsewhere != :other }
   }
 
-  prove every link in moving { obeys(in_edit, in_tracker, link) }
+  prove every name, _ in in_tracker { in_edit.has(name) }
   prove every link in moving {
     link.elsewhere == :other or obeys(in_tracker, in_tracker, link)
   }
@@ -125,17 +122,31 @@ pub fn Pairing.new(links: [Link], tracker: [Work]) -> Pairing {
 pub fn Pairing.place_in_edit(self, piece: Piece) -> Piece {
   claim @is_placed_in_edit(piece, result)
 
-  place(@in_edit, piece)
+  place(piece, origin_of(@in_edit, piece.name))
 }
 
 pub fn Pairing.place_elsewhere(self, piece: Piece) -> Piece {
   claim @is_placed_elsewhere(piece, result)
 
-  place(@in_tracker, piece)
+  place(piece, origin_of(@in_tracker, piece.name))
 }
 
-fn place(origins: Map<Text, Origin>, piece: Piece) -> Piece {
-  origin = origin_of(origins, piece.name)
+// The previous edit goes through its own links, `earlier`, and is then read as the tracker is.
+pub fn Pairing.place_in_previous(self, piece: Piece, earlier: Pairing) -> Piece {
+  // While the links stay the same, a piece shows the same drawings in both edits.
+  claim if earlier == self { @is_placed_in_edit(piece, result) }
+
+  reached = origin_of(earlier.in_edit, piece.name)
+  source = origin_of(@in_tracker, reached.shot)
+  place(piece, Origin { shot: source.shot, offset: reached.offset + source.offset })
+}
+
+// Whether a link marked `other` gives the name another source or offset.
+pub fn Pairing.renumbers(self, name: Str) -> Bool {
+  @in_edit.has(name) and not @in_tracker.has(name)
+}
+
+fn place(piece: Piece, origin: Origin) -> Piece {
   Piece {
     ..piece,
     shot: origin.shot,
@@ -187,8 +198,9 @@ spec fn is_settled(origins: Map<Text, Origin>, by_shot: Map<Text, Link>, name: S
 }
 
 spec fn are_followed(origins: Map<Text, Origin>, by_shot: Map<Text, Link>) -> Bool {
-  every name, _ in origins {
+  every name, origin in origins {
     by_shot.get(name) is some(link)
+      and not by_shot.has(origin.shot)
       and is_settled(origins, by_shot, link.source)
       and obeys(origins, origins, link)
   }
@@ -262,6 +274,10 @@ fn follow_all(links: [Link]) -> Map<Text, Origin> {
     }
   }
 
+  claim if succeeds {
+    every _, origin in result { not result.has(origin.shot) }
+  }
+
   by_shot = Map.of(links, link => (link.shot, link))
   prove every link in links { by_shot.get(link.shot) == link }
   var origins = Map<Text, Origin>()
@@ -273,4 +289,18 @@ fn follow_all(links: [Link]) -> Map<Text, Origin> {
   }
 
   origins
+}
+
+// Returns where each link leads, given where its source does.
+fn follow_once(links: [Link], sources: Map<Text, Origin>) -> Map<Text, Origin> {
+  proved require links.all_distinct(link => link.shot)
+  proved require every _, origin in sources { not sources.has(origin.shot) }
+
+  claim every link in links { result.has(link.shot) and obeys(result, sources, link) }
+  claim every _, origin in result { not sources.has(origin.shot) }
+  claim every name, _ in result {
+    any link in links { link.shot == name }
+  }
+
+  Map.of(links, link => (link.shot, through(link, origin_of(sources, link.source))))
 }
