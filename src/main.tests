@@ -76,6 +76,42 @@ test "an artist with the same frames in two rows isn't told to stop them" with s
   })
 }
 
+test "frames in two of an artist's rows are stopped once" with scenarios {
+  with_files("a,1,50", "a,color,Ana,1,80,ongoing\na,color,Ana,1,80,planned", () => {
+    expect rows_under("NO LONGER") == ["color Ana a 59-80 22 not in the edit"]
+    expect rows_under("FRAMES BY ARTIST")[2] == "color Ana 0 50 22 0"
+  })
+}
+
+test "an ongoing row stops a frame before a planned one, and another artist stops it too"
+    with scenarios {
+  tracker = "a,color,Ana,70,100,planned\na,color,Ana,1,80,ongoing\na,color,Ana,1,80,planned\n"
+    + "a,color,Bo,75,90,planned"
+  with_files("a,1,50", tracker, () => {
+    expect rows_under("NO LONGER") == [
+      "color Ana a 59-80 22 not in the edit",
+      "color Ana a 81-100 20 not in the edit",
+      "color Bo a 75-90 16 not in the edit",
+    ]
+    expect rows_under("FRAMES BY DEPARTMENT")[2] == "color 50 0 0 50 58 0"
+    expect rows_under("FRAMES BY ARTIST")[2..] == ["color Ana 0 50 42 0", "color Bo 0 0 16 0"]
+  })
+}
+
+test "a frame is stopped once for any reason, even in unassigned rows" with scenarios {
+  tracker = "a,color,Bo,1,20,finished\na,color,Bo,21,50,ongoing\n"
+    + "a,color,Ana,11,30,planned\n".repeat(2)
+    + "z,color,,1,10,planned\n".repeat(2)
+  with_files("a,1,50", tracker, () => {
+    expect rows_under("NO LONGER") == [
+      "color Ana a 11-20 10 already finished",
+      "color Ana a 21-30 10 scheduled twice",
+      "color (unassigned) z 1-10 10 shot canceled",
+    ]
+    expect rows_under("FRAMES BY DEPARTMENT")[2] == "color 50 20 0 30 30 0"
+  })
+}
+
 test "bad input is refused, and no report is printed" with scenarios {
   with_files("a,1,20\na,9,2", "", () => {
     expect run_command("edit.csv tracker.csv")
