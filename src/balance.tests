@@ -39,3 +39,30 @@ test "unfinished work stops where it's cut, finished already, or in another row"
   expect described(balance.doubled) == ["Cy 31-40"]
   expect described(balance.scheduled) == ["Bo 21-40", "Cy 41-50"]
 }
+
+type Small = Int where 0 <= it <= 9
+data Drawn { is_assigned: Bool, is_renamed: Bool, status: Status, first: Small, extra: Small }
+
+fn Drawn.work(self) -> Work {
+  work = row(if @is_assigned { "Ana" } else { "" }, @status, @first, @first + @extra)
+  Work { ..work, piece: Piece { ..work.piece, name: if @is_renamed { "b" } else { "a" } } }
+}
+
+test "a frame to stop goes to the first of the rows that look alike, ongoing ones first" (
+  drawn: [Drawn; 6],
+) {
+  rows = drawn.map(each => each.work())
+  balance = square(shown, rows)
+  for frame in 0..=18 {
+    holding = rows.filter(each => each.piece.span.has(frame))
+    open = holding
+      .filter(each => each.status is not :finished)
+      .sorted_by(each => each.status is :planned)
+    firsts = open.group_by(each => (each.artist, each.piece.name)).map((_, alike) => alike[0])
+    one_goes_on = frame >= 8 and open.size > 0 and open.size == holding.size
+    told = (balance.dropped + balance.redone + balance.doubled).filter(
+      job => job.frames.spans.any(span => span.has(frame))
+    )
+    expect told.map(job => job.work) == firsts[Int(one_goes_on)..]
+  }
+}

@@ -189,11 +189,16 @@ fn under_row(fate: Fate, held: (Row, Int), note: Str) -> Entry {
   Entry { fate, department, artist: row.who(), name: row.clip.name.name, frame, note }
 }
 
+fn first_of_each_artist_and_name(rows: [(Row, Int)]) -> List<(Row, Int)> {
+  rows.group_by(held => (held.0.who(), held.0.clip.name)).map((_, alike) => alike[0])
+}
+
 fn Episode.entries_for(self, department: Department, drawing: Drawing) -> List<Entry> {
   rows = @rows_with(department, drawing)
   done = rows.filter(held => held.0.status is :finished)
-  open =
+  open = first_of_each_artist_and_name(
     rows.filter(held => held.0.status is :ongoing) + rows.filter(held => held.0.status is :planned)
+  )
   if not @shows(drawing, @spare) {
     if rows.is_empty() { return [] }
     note = if @canceled().has(drawing.shot) { "shot canceled" } else { "not in the edit" }

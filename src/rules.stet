@@ -111,6 +111,23 @@ pub proof fn nobody_stops_a_scheduled_frame(
   }
 }
 
+// This too is about the names and numbers that are printed, whatever the reasons to stop.
+pub proof fn nobody_stops_a_frame_twice(
+  report: Comparison,
+  department: Department,
+  artist: Text,
+  name: Text,
+  number: Int,
+) {
+  claim report.lines.count(line => {
+    line.kind is :stop
+      and line.account.department == department
+      and line.artist == artist
+      and line.name == name
+      and line.written.has(number)
+  }) <= 1
+}
+
 // An unfinished row is told to stop each frame that the edit has dropped. It's also told to stop
 // each needed frame, unless that's scheduled under its artist and name.
 pub proof fn no_work_goes_on_in_vain(report: Comparison, row: Work, frame: Int) {
