@@ -21,10 +21,6 @@ SPEC.md is a brief, so these were decided without the owner.
   rows, and then ongoing ones.
 - **Is unfinished work on finished frames a retake?** It's taken as work done twice, and listed to
   stop. For a retake, change the status of the finished row.
-- **What if one artist has the same frames in two unfinished rows?** Under the same shot name, the
-  second row isn't listed to stop, since that would read as "go on" and "stop" at once. So the report
-  doesn't point out such a row. Two unassigned rows are treated the same way. If the frames are to
-  stop, each row has its line, and To stop counts both. The alternative is a list of duplicate rows.
 
 ## Rules that must always hold
 1. Every frame in the edit is either finished or owed for each department, and never both.
@@ -37,6 +33,8 @@ SPEC.md is a brief, so these were decided without the owner.
 8. Nobody is told to stop a frame that they're scheduled for under the same name.
 9. An edit compared with itself, through the same links, has no moves.
 10. The previous edit and its links never change what's owed, stopped, wasted or canceled.
+11. Nobody is told twice to stop a frame in one department under one name, and leaving out a repeat
+    never leaves anyone untold.
 
 ## Other rules
 - Names of shots and artists match whatever their case, but accents count. Invisible characters are
@@ -57,6 +55,9 @@ SPEC.md is a brief, so these were decided without the owner.
 - Where unfinished rows overlap, an ongoing one keeps the frames before a planned one, and then the
   earlier row. The others are told to stop, unless they have its artist and shot name. A wasted
   frame is counted for the first row that has it.
+- Among rows with the same department, artist and shot name, a frame to stop goes to an ongoing row
+  before a planned one, and then to the earlier row. Unassigned rows count as one artist's. Lines of
+  different rows aren't joined. There's no list of duplicate rows.
 - Unfinished work on spare frames is left to go on, and isn't listed unless they're owed or another
   row has them.
 - New work halfway between two artists goes to the one before it. It's unassigned if the department

@@ -87,8 +87,10 @@ in [src/rules.stet](src/rules.stet).
 - No artist is told to stop a frame that they're scheduled for in that department under that name.
 - The reason to stop is true. The frame is finished, or it's in an unfinished row with another
   artist or name, or it's neither in the edit nor a spare frame.
-- An unfinished row is told to stop every frame that's neither in the edit nor spare. It's also told
-  to stop every needed frame that isn't scheduled under its artist and name.
+- Every frame of an unfinished row that's neither in the edit nor spare is on a line to stop, under
+  that row's artist and name. So is every needed frame that isn't scheduled under them.
+- In a department, a frame is on one line to stop at most, for each artist and name. Unassigned rows
+  count as one artist's.
 - A finished frame is listed as wasted, once, exactly when it's neither in the edit nor spare.
 
 **Moves**
@@ -104,8 +106,8 @@ in [src/rules.stet](src/rules.stet).
   canceled shots and reused frames are compared with a slow model, a frame at a time. So are the
   edit's names in the notes on new work, and the note "merely moved".
 - Also on generated input: reading the tracker and stopping at a bad row, encodings, separators and
-  matching names, refusing circles of links and accepting other chains, which row keeps a frame that
-  several have, and stopping duplicate work on spare frames that aren't owed.
+  matching names, refusing circles of links and accepting other chains, which row keeps or stops a
+  frame that several have, and stopping duplicate work on spare frames that aren't owed.
 - Which pieces moved, on generated edits. A shuffle of whole, split, overlapping or joined pieces
   moves the fewest frames. Shuffled shots and flashbacks are traced to their own old places. An edit
   moves nothing if it only trims, only renames, or only extends pieces and adds flashbacks.

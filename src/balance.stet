@@ -43,26 +43,41 @@ pub type Balance {
       if is_open(row, frame) and @finished.has(frame) { lists(@redone, row, frame) }
     }
   }
-  claim every row in @rows {
-    every job in @scheduled {
-      every frame: Int {
-        if is_open(row, frame) and job.frames.has(frame) and not look_alike(job.work, row) {
-          lists(@doubled, row, frame)
-        }
-      }
-    }
-  }
+  claim lists_losers(@doubled, @rows, @scheduled)
   // Nobody is told to stop a frame that they're scheduled for.
   claim never_clash(@scheduled, @dropped)
   claim never_clash(@scheduled, @redone)
   claim never_clash(@scheduled, @doubled)
+  // Nobody is told twice to stop a frame.
+  claim every label: Label {
+    every frame: Int {
+      times_under(@dropped, label, frame)
+          + times_under(@redone, label, frame)
+          + times_under(@doubled, label, frame)
+        <= 1
+    }
+  }
 
 pub spec fn is_open(row: Work, frame: Int) -> Bool {
   row.status is not :finished and row.piece.span.first <= frame <= row.piece.span.last
 }
 
+// Whether the frame is listed under the row's artist and name.
 pub spec fn lists(jobs: [Job], row: Work, frame: Int) -> Bool {
-  any job in jobs { job.work == row and job.frames.has(frame) }
+  any job in jobs { look_alike(job.work, row) and job.frames.has(frame) }
+}
+
+// Whether `stopping` lists each frame of an open row that goes on under another artist or name.
+pub spec fn lists_losers(stopping: [Job], rows: [Work], going: [Job]) -> Bool {
+  every row in rows {
+    every job in going {
+      every frame: Int {
+        if is_open(row, frame) and job.frames.has(frame) and not look_alike(job.work, row) {
+          lists(stopping, row, frame)
+        }
+      }
+    }
+  }
 }
 
 pub spec fn are_open(jobs: [Job], rows: [Work]) -> Bool {
@@ -91,6 +106,10 @@ pub spec fn times_listed(jobs: [Job], frame: Int) -> Int {
   jobs.count(job => job.frames.has(frame))
 }
 
+pub spec fn times_under(jobs: [Job], label: Label, frame: Int) -> Int {
+  jobs.count(job => job.work.label() == label and job.frames.has(frame))
+}
+
 pub spec fn Balance.times_owed(self, frame: Int) -> Int {
   times_listed(@scheduled, frame) + if @new_work.has(frame) { 1 } else { 0 }
 }
@@ -111,93 +130,146 @@ fn frames_of(rows: [Work]) -> FrameSet {
   FrameSet.of(rows.map(row => row.piece.span))
 }
 
-// Returns each row's part of `frames`, whether or not other rows have the same ones.
-fn parts_of(frames: FrameSet, rows: [Work]) -> List<Job> {
-  claim every job in result { rows.has(job.work) }
-  claim every row in rows {
-    any job in result { job.work == row }
-  }
+spec fn is_held(rows: [Work], label: Label, frame: Int) -> Bool {
+  any row in rows { row.label() == label and row.piece.span.has(frame) }
+}
 
-  claim every job in result {
+// Whether the row at this index has the frame, and no earlier one that looks alike does.
+spec fn is_first_alike(rows: [Work], at: Int, frame: Int) -> Bool {
+  0 <= at < rows.size
+    and rows[at].piece.span.has(frame)
+    and not is_held(rows[..at], rows[at].label(), frame)
+}
+
+// Gives each of `frames` to the first row that has it under each label. Returns a job for each row.
+fn share_by_label(frames: FrameSet, rows: [Work]) -> List<Job> {
+  claim every label: Label {
     every frame: Int {
-      job.frames.has(frame) == (frames.has(frame) and job.work.piece.span.has(frame))
+      times_under(result, label, frame) == Int(frames.has(frame) and is_held(rows, label, frame))
     }
   }
-
-  rows.map(row => Job { work: row, frames: FrameSet.of([row.piece.span]).within(frames) })
-}
-
-spec fn is_held(jobs: [Job], label: Label, frame: Int) -> Bool {
-  any job in jobs { job.work.label() == label and job.frames.has(frame) }
-}
-
-fn frames_by_label(jobs: [Job]) -> Map<Label, FrameSet> {
-  claim every job in jobs { result.has(job.work.label()) }
-  claim every label, frames in result {
-    every frame: Int { frames.has(frame) == is_held(jobs, label, frame) }
-  }
-
-  var held = Map<Label, FrameSet>()
-  for at, job in jobs {
-    invariant every each in jobs[..at] { held.has(each.work.label()) }
-    invariant every label, frames in held {
-      every frame: Int { frames.has(frame) == is_held(jobs[..at], label, frame) }
-    }
-
-    held.get_or_insert(job.work.label(), FrameSet.of([])).add_all(job.frames)
-  }
-
-  held
-}
-
-// Returns the part of `frames` that each row loses to an earlier one when they're shared out.
-// A row loses nothing to one that looks alike, or its artist would be told to go on and to stop.
-fn lost_parts(frames: FrameSet, rows: [Work]) -> List<Job> {
-  proved require every row in rows { row.status is not :finished }
 
   claim result.size == rows.size
   claim every at, job in result { job.work == rows[at] }
+  claim every at, job in result {
+    every frame: Int {
+      job.frames.has(frame) == (frames.has(frame) and is_first_alike(rows, at, frame))
+    }
+  }
+
+  claim every row in rows {
+    every frame: Int {
+      if frames.has(frame) and row.piece.span.has(frame) { lists(result, row, frame) }
+    }
+  }
+
+  var jobs = List<Job>(), given = Map<Label, FrameSet>()
+  for at, row in rows {
+    invariant every label: Label {
+      every frame: Int {
+        (given.get(label) is some(set) and set.has(frame))
+          == (frames.has(frame) and is_held(rows[..at], label, frame))
+      }
+    }
+
+    invariant every label: Label {
+      every frame: Int {
+        times_under(jobs, label, frame)
+          == Int(frames.has(frame) and is_held(rows[..at], label, frame))
+      }
+    }
+
+    invariant jobs.size == at
+
+    edit held = given.get_or_insert(row.label(), FrameSet.of([]))
+    share = held.gaps_in(row.piece.span).within(frames)
+    held.add_all(share)
+    jobs.push(Job { work: row, frames: share })
+  }
+
+  jobs
+}
+
+// Returns the part of `frames` that each row has lost in their `shares`. It leaves out what an
+// earlier row with the same label has, since the artist is already told to go on with that or stop.
+fn lost_parts(frames: FrameSet, rows: [Work], shares: [Job]) -> List<Job> {
+  proved require every row in rows { row.status is not :finished }
+  proved require are_shares(shares, frames, rows)
+
+  claim are_open(result, rows) and never_clash(shares, result)
+  claim every label: Label {
+    every frame: Int { times_under(result, label, frame) <= Int(frames.has(frame)) }
+  }
+
   claim every job in result {
     every frame: Int {
-      job.frames.has(frame)
-        == (frames.has(frame)
-          and job.work.piece.span.has(frame)
-          and not any at, row in rows { is_first(rows, at, frame) and look_alike(row, job.work) })
+      if job.frames.has(frame) {
+        frames.has(frame) and is_open_elsewhere(rows, job.work, frame)
+      }
     }
   }
 
-  claim every job in result {
-    every frame: Int {
-      if job.frames.has(frame) { is_open_elsewhere(rows, job.work, frame) }
-    }
-  }
+  claim lists_losers(result, rows, shares)
 
-  prove every frame: Int {
-    if is_tracked(rows, frame) {
-      any at in 0..rows.size { is_first(rows, at, frame) }
-    }
-  }
+  parts = share_by_label(frames, rows)
+  lost = List.filled_by(rows.size, at => {
+    Job { work: rows[at], frames: parts[at].frames.without(shares[at].frames) }
+  })
 
-  shares = share_out(frames, rows)
-
-  // In this order, spans are mostly added at the end of their set, and little has to shift.
-  in_order = shares.sorted_by(job => job.work.piece.span.first)
-  held = frames_by_label(in_order)
   prove every label: Label {
     every frame: Int {
-      is_held(in_order, label, frame) == is_held(shares, label, frame)
+      times_under(lost, label, frame) <= times_under(parts, label, frame)
+    }
+  } by {
+    less_is_listed_no_more_often(lost, parts, label, frame)
+  }
+
+  lost
+}
+
+proof fn less_is_listed_no_more_often(less: [Job], jobs: [Job], label: Label, frame: Int) {
+  require less.size == jobs.size
+  require every at, job in less {
+    job.work == jobs[at].work and if job.frames.has(frame) { jobs[at].frames.has(frame) }
+  }
+
+  claim times_under(less, label, frame) <= times_under(jobs, label, frame)
+
+  if jobs.size > 0 {
+    less_is_listed_no_more_often(less[..less.size - 1], jobs[..jobs.size - 1], label, frame)
+  }
+}
+
+// Returns each job's part of `frames`.
+fn parts_of(frames: FrameSet, jobs: [Job]) -> List<Job> {
+  claim every frame: Int {
+    times_listed(result, frame) == if frames.has(frame) { times_listed(jobs, frame) } else { 0 }
+  }
+
+  claim result.size == jobs.size
+  claim every at, job in result { job.work == jobs[at].work }
+  claim every at, job in result {
+    every frame: Int {
+      job.frames.has(frame) == (frames.has(frame) and jobs[at].frames.has(frame))
     }
   }
 
-  shares.map(job => {
-    lost = held[job.work.label()].gaps_in(job.work.piece.span).within(frames)
-    Job { work: job.work, frames: lost }
-  })
+  jobs.map(job => Job { work: job.work, frames: job.frames.within(frames) })
 }
 
 // Whether the row at this index is the first that has the frame.
 spec fn is_first(rows: [Work], at: Int, frame: Int) -> Bool {
   0 <= at < rows.size and rows[at].piece.span.has(frame) and not is_tracked(rows[..at], frame)
+}
+
+spec fn are_shares(jobs: [Job], frames: FrameSet, rows: [Work]) -> Bool {
+  jobs.size == rows.size
+    and (every at, job in jobs { job.work == rows[at] })
+    and every at, job in jobs {
+      every frame: Int {
+        job.frames.has(frame) == (frames.has(frame) and is_first(rows, at, frame))
+      }
+    }
 }
 
 // Gives each of `frames` to the first row that has it, and returns a job for each row.
@@ -206,13 +278,7 @@ fn share_out(frames: FrameSet, rows: [Work]) -> List<Job> {
     times_listed(result, frame) == if frames.has(frame) and is_tracked(rows, frame) { 1 } else { 0 }
   }
 
-  claim result.size == rows.size
-  claim every at, job in result { job.work == rows[at] }
-  claim every at, job in result {
-    every frame: Int {
-      job.frames.has(frame) == (frames.has(frame) and is_first(rows, at, frame))
-    }
-  }
+  claim are_shares(result, frames, rows)
 
   var jobs = List<Job>(), seen = FrameSet.of([])
   for at, row in rows {
@@ -255,15 +321,15 @@ pub fn square(demand: Demand, rows: [Work]) -> Balance {
       == if is_finished(rows, frame) and not demand.kept.has(frame) { 1 } else { 0 }
   }
 
-  // Each unfinished row is told to drop all of its frames that aren't kept, and no others.
+  // Each unfinished row's artist is told to drop its frames that aren't kept, and no others.
   claim every row in rows {
-    row.status is :finished or any job in result.dropped { job.work == row }
+    every frame: Int {
+      if is_open(row, frame) and not demand.kept.has(frame) { lists(result.dropped, row, frame) }
+    }
   }
 
   claim every job in result.dropped {
-    every frame: Int {
-      job.frames.has(frame) == (job.work.piece.span.has(frame) and not demand.kept.has(frame))
-    }
+    every frame: Int { not (job.frames.has(frame) and demand.kept.has(frame)) }
   }
 
   finished = rows.filter(row => row.status is :finished)
@@ -276,8 +342,10 @@ pub fn square(demand: Demand, rows: [Work]) -> Balance {
   prove every row in unfinished { rows.has(row) and row.status is not :finished }
   prove every row in rows { row.status is :finished or unfinished.has(row) }
   prove every frame: Int { done.has(frame) == is_finished(rows, frame) }
-  scheduled = share_out(demand.needed.without(done), unfinished)
-  doubled = lost_parts(demand.kept.without(done), unfinished)
+  undone = demand.kept.without(done)
+  shares = share_out(undone, unfinished)
+  scheduled = parts_of(demand.needed, shares)
+  doubled = lost_parts(undone, unfinished, shares)
   prove never_clash(scheduled, doubled)
   prove every job in doubled {
     every frame: Int {
@@ -285,34 +353,16 @@ pub fn square(demand: Demand, rows: [Work]) -> Balance {
     }
   }
 
-  prove every at, row in unfinished {
-    every job in scheduled {
-      every frame: Int {
-        if is_open(row, frame) and job.frames.has(frame) and not look_alike(job.work, row) {
-          doubled[at].work == row and doubled[at].frames.has(frame)
-        }
-      }
-    }
-  }
-
-  prove every row in rows {
-    every job in scheduled {
-      every frame: Int {
-        if is_open(row, frame) and job.frames.has(frame) and not look_alike(job.work, row) {
-          lists(doubled, row, frame)
-        }
-      }
-    }
-  }
-
+  prove lists_losers(doubled, unfinished, scheduled)
+  prove lists_losers(doubled, rows, scheduled)
   Balance {
     rows,
     finished: demand.needed.within(done),
     scheduled,
     new_work: demand.needed.without(tracked),
     wasted: share_out(done.without(demand.kept), finished),
-    dropped: parts_of(tracked.without(demand.kept), unfinished),
-    redone: parts_of(demand.kept.within(done), unfinished),
+    dropped: share_by_label(tracked.without(demand.kept), unfinished),
+    redone: share_by_label(demand.kept.within(done), unfinished),
     doubled,
   }
 }

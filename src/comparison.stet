@@ -3,7 +3,7 @@ part rules
 
 import ./assign
 import ./balance { is_open, look_alike }
-import ./episode { Department, Piece, Work }
+import ./episode { Department, Label, Piece, Work }
 import ./findings { Finding, is_line_of, is_under, stops, times_found }
 import ./pairing { Link, Pairing }
 import ./plan { Account, Handles, Plan, belongs_to, is_finished, is_near, is_needed, is_tracked }

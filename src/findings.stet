@@ -1,8 +1,8 @@
 // Flattens a plan into the lines that the coordinator hands out.
 import text_search
 import ./assign { is_nearest }
-import ./balance { Balance, Job, times_listed }
-import ./episode { Piece, Work }
+import ./balance { Balance, Job, times_listed, times_under }
+import ./episode { Label, Piece, Work }
 import ./frames { FrameSet, Span }
 import ./plan { Account, Handles, Plan }
 
@@ -45,10 +45,26 @@ pub spec fn is_line_of(line: Finding, job: Job) -> Bool {
   is_under(line, job.work) and job.frames.spans.has(line.span)
 }
 
-// Whether one of the lines tells the row to stop this frame.
+pub spec fn says_to_stop(line: Finding, account: Account, label: Label, frame: Int) -> Bool {
+  line.kind is :stop
+    and line.account == account
+    and line.artist == label.artist
+    and line.name == label.name
+    and line.span.has(frame)
+}
+
+// Whether one of the lines says to stop this frame, under the row's artist and name.
 pub spec fn stops(found: [Finding], account: Account, row: Work, frame: Int) -> Bool {
-  any line in found {
-    line.kind is :stop and line.account == account and is_under(line, row) and line.span.has(frame)
+  any line in found { says_to_stop(line, account, row.label(), frame) }
+}
+
+pub spec fn times_stopped(found: [Finding], account: Account, label: Label, frame: Int) -> Int {
+  found.count(line => says_to_stop(line, account, label, frame))
+}
+
+pub spec fn repeats_no_stop(found: [Finding], account: Account) -> Bool {
+  every label: Label {
+    every frame: Int { times_stopped(found, account, label, frame) <= 1 }
   }
 }
 
@@ -72,6 +88,17 @@ fn from_job(kind: Kind, account: Account, job: Job, why: Str) -> List<Finding> {
 
   claim every frame: Int {
     times_found(result, kind, account, frame) == Int(job.frames.has(frame))
+  }
+
+  claim every label: Label {
+    every frame: Int {
+      times_stopped(result, account, label, frame)
+        == if kind is :stop and job.work.label() == label {
+          times_found(result, kind, account, frame)
+        } else {
+          0
+        }
+    }
   }
 
   prove every span in job.frames.spans { job.frames.has(span.first) and job.frames.has(span.last) }
@@ -115,6 +142,12 @@ fn from_jobs(kind: Kind, account: Account, jobs: [Job], why: Str?) -> List<Findi
   }
 
   claim if kind is :stop { stops_all(result, account, jobs) }
+  claim every label: Label {
+    every frame: Int {
+      times_stopped(result, account, label, frame)
+        == if kind is :stop { times_under(jobs, label, frame) } else { 0 }
+    }
+  }
 
   var found = List<Finding>()
   for at, job in jobs {
@@ -130,6 +163,12 @@ fn from_jobs(kind: Kind, account: Account, jobs: [Job], why: Str?) -> List<Findi
     }
 
     invariant if kind is :stop { stops_all(found, account, jobs[..at]) }
+    invariant every label: Label {
+      every frame: Int {
+        times_stopped(found, account, label, frame)
+          == if kind is :stop { times_under(jobs[..at], label, frame) } else { 0 }
+      }
+    }
 
     found.append(from_job(kind, account, job, why else job.work.status.name))
   }
@@ -257,6 +296,7 @@ fn from_balance(
 
   claim every frame: Int { counts_agree(result, account, balance, frame) }
   claim has_every_stop(result, account, balance)
+  claim repeats_no_stop(result, account)
 
   why_unused = if is_canceled { "shot canceled" } else { "not in the edit" }
   new_work = from_new_work(account, balance, linked, handles)
@@ -295,7 +335,8 @@ pub spec fn are_lines_of(found: [Finding], plan: Plan) -> Bool {
     and (every account, balance in plan.balances {
       every frame: Int { counts_agree(found, account, balance, frame) }
     })
-    and every account, balance in plan.balances { has_every_stop(found, account, balance) }
+    and (every account, balance in plan.balances { has_every_stop(found, account, balance) })
+    and every account: Account { repeats_no_stop(found, account) }
 }
 
 // They're in order of department and artist, and then of each shot's first place in the edit.
@@ -314,6 +355,8 @@ pub fn list(cut: [Piece], plan: Plan, handles: Handles) -> List<Finding> {
     invariant every each, its in plan.balances {
       _rest.has(each) or has_every_stop(found, each, its)
     }
+
+    invariant every each: Account { repeats_no_stop(found, each) }
 
     pieces = linked.get(account.shot) else []
     found.append(from_balance(account, balance, canceled.has(account.shot), pieces, handles))

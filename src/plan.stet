@@ -1,5 +1,5 @@
 // Squares a whole edit with the tracker.
-import ./balance { Balance, Demand, times_listed }
+import ./balance { Balance, Demand, lists, times_listed }
 import ./episode { Department, Piece, Work }
 import ./frames { FrameSet, Span }
 
@@ -70,13 +70,11 @@ pub spec fn is_squared(
     and found.new_work.has(frame) == (needed and not is_tracked(tracker, account, frame))
     and times_listed(found.wasted, frame) == (if finished and not kept { 1 } else { 0 })
     and (every row in tracker {
-      if row.status is not :finished and is_about(row, account, frame) {
-        any job in found.dropped { job.work == row }
+      if row.status is not :finished and is_about(row, account, frame) and not kept {
+        lists(found.dropped, row, frame)
       }
     })
-    and every job in found.dropped {
-      job.frames.has(frame) == (job.work.piece.span.has(frame) and not kept)
-    }
+    and every job in found.dropped { not (job.frames.has(frame) and kept) }
 }
 
 fn frames_near(pieces: [Piece], reach: HandleCount) -> FrameSet {

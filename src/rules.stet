@@ -111,25 +111,41 @@ pub proof fn nobody_stops_a_scheduled_frame(
   }
 }
 
-// This too is about the names and numbers that are printed, whatever the reasons to stop.
+// Whether the line, as it's printed, says to stop the frame with this number.
+spec fn prints_stop(line: Finding, department: Department, label: Label, number: Int) -> Bool {
+  line.kind is :stop
+    and line.account.department == department
+    and line.artist == label.artist
+    and line.name == label.name
+    and line.written.has(number)
+}
+
 pub proof fn nobody_stops_a_frame_twice(
   report: Comparison,
   department: Department,
-  artist: Text,
-  name: Text,
+  label: Label,
   number: Int,
 ) {
-  claim report.lines.count(line => {
-    line.kind is :stop
-      and line.account.department == department
-      and line.artist == artist
-      and line.name == name
-      and line.written.has(number)
-  }) <= 1
+  claim report.lines.count(line => prints_stop(line, department, label, number)) <= 1
+
+  if report.lines.first_where(line => prints_stop(line, department, label, number)) is some(first) {
+    is_under_the_right_row(report, first)
+    frame = number + first.span.first - first.written.first
+
+    // Their rows have the same name, so the links lead them all to the same frame.
+    prove every line in report.lines {
+      prints_stop(line, department, label, number)
+        == findings.says_to_stop(line, first.account, label, frame)
+    } by {
+      if line.kind is :stop { is_under_the_right_row(report, line) }
+    }
+
+    prove findings.times_stopped(report.lines, first.account, label, frame) <= 1
+  }
 }
 
-// An unfinished row is told to stop each frame that the edit has dropped. It's also told to stop
-// each needed frame, unless that's scheduled under its artist and name.
+// Each frame of an unfinished row that the edit has dropped is stopped under its artist and name.
+// So is each needed frame, unless that's scheduled under them.
 pub proof fn no_work_goes_on_in_vain(report: Comparison, row: Work, frame: Int) {
   spec account = Account { shot: row.piece.shot, department: row.department }
 
