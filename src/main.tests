@@ -312,6 +312,16 @@ test "previous links are refused as the links are, and need a previous edit" wit
   })
 }
 
+test "a canceled name that the edit gives to another shot says so" with scenarios {
+  with_files("s020,1,40\ns030,1,30", three_shots + "s040,layout,Ana,1,10,planned", () => {
+    link("s020,s010,0,other\ns030,s020,0,other")
+    expect rows_under("CANCELED", "--links links.csv")
+      == ["s030 (in the tracker; the edit's s030 is another shot)", "s040"]
+    expect rows_under("NO LONGER", "--links links.csv") == ["layout Ana s040 1-10 10 shot canceled"]
+    expect rows_under("FINISHED", "--links links.csv")[0] == "layout Ana s030 1-20 20 shot canceled"
+  })
+}
+
 test "a shot that's tracked under a linked name has its place in the old order" with scenarios {
   with_files("c,1,10\na,1,50", "a,layout,Ana,1,50,done\nc,layout,Bo,1,10,done", () => {
     link("c,b,10,same")
