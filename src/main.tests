@@ -184,7 +184,7 @@ test "a name that has passed to another shot doesn't bring its frames along" wit
       .starts_with("recut: links.csv:2: b is also")
     link("b,a,0,other")
     expect rows_under("NEW", linked)[0] == "layout Ana a 11-20 10 extend the tail, for b 11-20"
-    expect rows_under("CANCELED", linked) == ["b"]
+    expect rows_under("CANCELED", linked) == ["b (in the tracker; the edit's b is another shot)"]
   })
 }
 
@@ -428,7 +428,7 @@ test "the printed report agrees with following each frame's links" (drawn: Episo
     expect_department_totals(printed, entries)
     expect_artist_totals(printed)
     expect cells_under(printed, "CANCELED").map(cells => cells[0]).sorted()
-      == drawn.canceled_names().map(each => "{each.name}")
+      == drawn.canceled_lines()
     repeats = cells_under(printed, "REUSED")
       .flat_map(cells => frames_in(cells[2]).map(frame => "{cells[0]} {cells[1]} {frame}"))
     expect repeats == drawn.repeats()
@@ -441,6 +441,13 @@ test "nobody is told both to go on with a frame and to stop it" (drawn: Episode)
     for entry in entries.filter(each => each.fate is :scheduled) {
       expect not entries.has(Entry { ..entry, fate: :stop })
     }
+  })
+}
+
+test "no name in the edit stands alone in the canceled shots" (drawn: Episode) with scenarios {
+  scenarios.run(main, autostart: false, () => {
+    lines = cells_under(report_for(drawn), "CANCELED").map(cells => cells.join(" "))
+    expect not drawn.cut.any(clip => lines.has(clip.name.name))
   })
 }
 

@@ -160,9 +160,16 @@ fn Episode.canceled(self) -> List<Name> {
   })
 }
 
-pub fn Episode.canceled_names(self) -> List<Name> {
+fn Episode.canceled_names(self) -> List<Name> {
   Name.all.filter(name => {
     @tracker().any(row => row.clip.name == name) and @canceled().has(@in_tracker(name, 0).shot)
+  })
+}
+
+pub fn Episode.canceled_lines(self) -> List<Text> {
+  @canceled_names().map(each => {
+    if @cut.all(clip => clip.name != each) { return "{each.name}" }
+    "{each.name} (in the tracker; the edit's {each.name} is another shot)"
   })
 }
 
