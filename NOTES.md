@@ -49,8 +49,8 @@ SPEC.md is a brief, so these were decided without the owner.
 - A shot can have only one link. Links may form a chain, but not a circle. A blank offset is 0.
 - Whether a previous edit needs `--previous-links` goes by each link as it's written, even if later
   links lead back to the same frames. A link from a name to itself, with no offset, doesn't count.
-- A canceled shot is listed under each name that the tracker has for it. After a link marked `other`,
-  the edit may be using that name for another shot.
+- A canceled shot is listed under each name that the tracker has for it. If the latest edit has a
+  piece under that name, the line reads `s030 (in the tracker; the edit's s030 is another shot)`.
 - A shot whose drawings are reused isn't canceled, even if its own name has left the edit.
 - Where unfinished rows overlap, an ongoing one keeps the frames before a planned one, and then the
   earlier row. The others are told to stop, unless they have its artist and shot name. A wasted

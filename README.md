@@ -104,7 +104,8 @@ in [src/rules.stet](src/rules.stet).
 ## What's only tested
 - The printed text. Generated files go through the whole command, and its lines of work, totals,
   canceled shots and reused frames are compared with a slow model, a frame at a time. So are the
-  edit's names in the notes on new work, and the note "merely moved".
+  edit's names in the notes on new work, the note on a canceled name that the edit uses for another
+  shot, and the note "merely moved".
 - Also on generated input: reading the tracker and stopping at a bad row, encodings, separators and
   matching names, refusing circles of links and accepting other chains, which row keeps or stops a
   frame that several have, and stopping duplicate work on spare frames that aren't owed.

@@ -78,9 +78,19 @@ fn details(kind: Kind, found: [Finding]) -> Text {
   section(kind.title, ["Department", "Artist", "Shot", "Frames", "Count#", "Note"], rows)
 }
 
+fn canceled_shots(compared: Comparison) -> Text {
+  in_edit = Set.of(compared.cut.map(piece => piece.name))
+  lines = compared.canceled_names().map(name => {
+    if not in_edit.has(name) { return name }
+    "{name} (in the tracker; the edit's {name} is another shot)"
+  })
+
+  section("CANCELED SHOTS", ["Shot"], lines.map(line => [line]))
+}
+
 // These come before the details, since a missing link shows here and makes those wrong.
 fn shot_changes(compared: Comparison) -> Text {
-  section("CANCELED SHOTS", ["Shot"], compared.canceled_names().map(name => [name]))
+  canceled_shots(compared)
     + section(
       "SHOTS THAT THE TRACKER LACKS",
       ["Shot", "Note"],
