@@ -1,27 +1,5 @@
 # Notes
 
-## Open questions
-SPEC.md is a brief, so these were decided without the owner.
-
-- **What do the studio's exports look like?** No sample was given. The edit and the tracker are read
-  as CSV, with English or French headings. An EDL or timecodes would need converting first.
-- **Are spare frames owed?** They're taken to be there so that a cut can grow for free. So they're
-  never wasted or stopped, and a missing one isn't owed, unless `--owe-handles` is given. There are
-  8 at each end unless `--handles` says otherwise.
-- **How is a renamed, split or reused shot known?** By a links file that the coordinator keeps.
-  Nothing is paired by a guess from its name. A new shot that takes a tracked name with no link
-  can't be told from a reuse. The alternative is to ask for a link for every reused source too.
-- **Moved from where?** From the previous edit if it's given, and otherwise from the order in which
-  the tracker first lists its shots. That misleads if the tracker is sorted by artist. Linked names
-  count as one shot there, so a split shot with another between its pieces is listed as a move, even
-  if the tracker has the same order. The alternative is a place for each name, which would make a
-  move of any renamed shot whose new rows were added at the end.
-- **Who gets new work?** The artist whose frames in that shot and department are nearest. A row's
-  status doesn't count, so it can be one that's told to stop. The alternative is to prefer finished
-  rows, and then ongoing ones.
-- **Is unfinished work on finished frames a retake?** It's taken as work done twice, and listed to
-  stop. For a retake, change the status of the finished row.
-
 ## Rules that must always hold
 1. Every frame in the edit is either finished or owed for each department, and never both.
 2. A frame is owed only once in a department, however often the edit reuses it.
@@ -37,6 +15,19 @@ SPEC.md is a brief, so these were decided without the owner.
     never leaves anyone untold.
 
 ## Other rules
+- The edit and the tracker are CSV, with English or French headings. An EDL or timecodes have to be
+  converted first.
+- Spare frames are there so that a cut can grow for free. They're never wasted, or stopped as cut,
+  and a missing one is only owed with `--owe-handles`. There are 8 at each end unless `--handles`
+  says otherwise.
+- A renamed, split or reused shot is paired only by the links file, and never by a guess from its
+  name. A new shot that takes a tracked name with no link is taken for the tracked one.
+- New work goes to the artist whose frames in that shot and department are nearest, whatever the
+  row's status, and even if it's told to stop.
+- Unfinished work on finished frames is work done twice, and is listed to stop. For a retake, change
+  the status of the finished row.
+- Without `--previous`, the old order is the one in which the tracker first lists its shots. Linked
+  names count as one shot there.
 - Names of shots and artists match whatever their case, but accents count. Invisible characters are
   dropped, and any run of spaces, no-break or not, is one space. A name is printed as it was first
   read, and the tracker is read first.

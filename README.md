@@ -18,6 +18,9 @@ That prints [example/report.txt](example/report.txt). To ship it, `stet release 
 | `--handles N` | The spare frames at each end of a piece, 8 by default. They're never wasted. |
 | `--owe-handles` | Counts missing spare frames as owed too. |
 
+The tracker's order is only a guess at the old one. It lists false moves if the tracker isn't in
+running order, or if a shot is split around another. `--previous` is the cure.
+
 It exits with 0 after a report, 1 for a file that it can't read or understand (it gives the line),
 2 for a wrong command line, and 3 if the report couldn't be written.
 
