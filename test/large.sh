@@ -24,6 +24,20 @@ expect_line 'animation 1800000 0 200000 1600000 240000 0'
 expect_line 'color 1800000 0 1800000 0 0 0'
 [ "$(grep -c 'has new work too' report)" = 19999 ]
 
+# Since last week, when each had the next one's name, only the last has gone to the front.
+awk 'BEGIN {
+  print "shot,first,last" > "previous.csv"
+  print "shot,source,offset,elsewhere" > "previous-links.csv"
+  for (i = 1; i <= 20000; i++) {
+    print "old" (20001 - i) ",1021,1110" > "previous.csv"
+    print "old" (i % 20000 + 1) ",old" i ",0,other" > "previous-links.csv"
+  }
+}'
+"$PROGRAM" edit.csv tracker.csv --links links.csv \
+  --previous previous.csv --previous-links previous-links.csv > report
+expect_line '20000 1 new20000 21-110 (the start) has new work too'
+[ "$(grep -c 'has new work too' report)" = 1 ]
+
 # One shot is cut into 50,000 pieces, and tracked a frame at a time, backward.
 awk 'BEGIN {
   print "shot,first,last" > "edit.csv"
@@ -36,6 +50,12 @@ awk 'BEGIN {
 }'
 "$PROGRAM" edit.csv tracker.csv > report
 expect_line 'layout 100000 0 50000 50000 0 0'
+
+# That shot is canceled, and each of its rows is there twice.
+printf 'shot,first,last\nb,1,10\n' > edit.csv
+{ cat tracker.csv; tail -n +2 tracker.csv; } > doubled.csv
+"$PROGRAM" edit.csv doubled.csv > report
+expect_line 'layout 10 0 10 0 50000 0'
 
 # The widest numbers that are accepted.
 printf 'shot,first,last\nb,-2147483648,2147483647\n' > edit.csv
