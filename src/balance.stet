@@ -287,8 +287,6 @@ fn share_out(frames: FrameSet, rows: [Work]) -> List<Job> {
       times_listed(jobs, frame) == if frames.has(frame) and seen.has(frame) { 1 } else { 0 }
     }
 
-    invariant jobs.size == at
-
     jobs.push(Job { work: row, frames: seen.gaps_in(row.piece.span).within(frames) })
     seen.add(row.piece.span)
   }

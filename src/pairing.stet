@@ -169,7 +169,6 @@ fn refuse_repeats(links: [Link]) {
   var seen = Set<Text>()
   for at, link in links {
     invariant every name: Text { seen.has(name) == links[..at].any(each => each.shot == name) }
-    invariant links[..at].all_distinct(each => each.shot)
 
     if not seen.add(link.shot) {
       fail Problem { line: link.line, message: "{link.shot} is linked twice" }
@@ -282,6 +281,7 @@ fn follow_all(links: [Link]) -> Map<Text, Origin> {
   prove every link in links { by_shot.get(link.shot) == link }
   var origins = Map<Text, Origin>()
   for at, link in links {
+    // Each name so far has been followed to the end of its chain.
     invariant are_followed(origins, by_shot)
     invariant every each in links[..at] { origins.has(each.shot) }
 

@@ -11,6 +11,14 @@ pub proof fn is_finished_or_owed_once(report: Comparison, account: Account, fram
   claim times_new + times_found(report.lines, :scheduled, account, frame)
     == Int(needed and not is_finished(report.tracker, account, frame))
   claim times_new == Int(needed and not is_tracked(report.tracker, account, frame))
+
+  // The lines follow the account's balance. If it has none, it has no lines and needs no frames.
+  if report.plan.balances.get(account) is some(found) {
+    prove plan.is_squared(report.cut, report.tracker, report.handles, account, found, frame)
+    prove findings.counts_agree(report.lines, account, found, frame)
+  } else {
+    prove not needed and every line in report.lines { line.account != account }
+  }
 }
 
 pub proof fn only_unused_frames_are_wasted(report: Comparison, account: Account, frame: Int) {
@@ -180,9 +188,6 @@ pub proof fn no_work_goes_on_in_vain(report: Comparison, row: Work, frame: Int) 
     }
   } by {
     prove findings.is_from(line, found.scheduled)
-    prove every job in found.scheduled {
-      if is_line_of(line, job) { job.frames.has(frame) }
-    }
   }
 }
 
