@@ -11,8 +11,8 @@
 8. Nobody is told to stop a frame that they're scheduled for under the same name.
 9. An edit compared with itself, through the same links, has no moves.
 10. The previous edit and its links never change what's owed, stopped, wasted or canceled.
-11. Nobody is told twice to stop a frame in one department under one name, and leaving out a repeat
-    never leaves anyone untold.
+11. Nobody is told twice to stop a frame in one department under one name. Everyone who has to
+    stop it is told, under each name that they have it by.
 
 ## Other rules
 - The edit and the tracker are CSV, with English or French headings. An EDL or timecodes have to be

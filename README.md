@@ -119,9 +119,9 @@ in [src/rules.stet](src/rules.stet).
   edit compared with itself has none, and the previous edit changes nothing else in the report. Also
   when a previous edit is refused for lack of its links.
 - By examples: headings, French words, the command line, refusing an unclear link from a source's
-  name, a tie between two artists, notes such as "extend the tail", the hints at missing links, and
-  the list of pairs.
-- `test/large.sh` checks the totals and moves for 20,000 shots, and the totals for one shot in 50,000
-  pieces or 100,000 rows. With links or `--previous`, the time grows with the square of the number
-  of pieces in one shot. With `--previous` the memory does too, if those pieces all show the same
-  frames.
+  name, a tie between two artists, notes such as "extend the tail", the hints at missing links, the
+  order of the lines to stop, and the list of pairs.
+- `test/large.sh` checks the totals and moves for 20,000 shots, and the totals for one shot in
+  50,000 pieces or 100,000 rows. With links or `--previous`, the time grows with the square of the
+  number of pieces in one shot. With `--previous` the memory does too, if those pieces all show the
+  same frames.

@@ -83,8 +83,7 @@ test "frames in two of an artist's rows are stopped once" with scenarios {
   })
 }
 
-test "an ongoing row stops a frame before a planned one, and another artist stops it too"
-    with scenarios {
+test "an ongoing row stops a frame first, and another artist stops it too" with scenarios {
   tracker = "a,color,Ana,70,100,planned\na,color,Ana,1,80,ongoing\na,color,Ana,1,80,planned\n"
     + "a,color,Bo,75,90,planned"
   with_files("a,1,50", tracker, () => {
