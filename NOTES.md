@@ -4,15 +4,20 @@
 1. Every frame in the edit is either finished or owed for each department, and never both.
 2. A frame is owed only once in a department, however often the edit reuses it.
 3. Moving a shot within the episode never creates drawing work.
-4. A shot is never canceled while any piece of it remains, under any name.
+4. A shot is never canceled while any piece of it remains, under any name. Nothing in either report
+   says that it is.
 5. A frame that the edit shows, or a spare frame beside it, is never called wasted or cut.
 6. Nobody is left drawing frames that the edit has dropped.
 7. A row that can't be understood stops the run. It's never skipped or guessed at.
 8. Nobody is told to stop a frame that they're scheduled for under the same name.
 9. An edit compared with itself, through the same links, has no moves.
-10. The previous edit and its links never change what's owed, stopped, wasted or canceled.
+10. The previous edit and its links never change what's owed, stopped, wasted or canceled now.
 11. Nobody is told twice to stop a frame in one department under one name. Everyone who has to
     stop it is told, under each name that they have it by.
+12. With `--changes`, Before plus More minus Fewer is Now, and Now agrees with the usual report.
+13. Each changed frame is listed once (to stop, once for each artist and name), and no unchanged
+    frame is.
+14. A recut that only moves, renames, splits or repeats the same frames has no More and no Fewer.
 
 ## Other rules
 - The edit and the tracker are CSV, with English or French headings. An EDL or timecodes have to be
@@ -61,5 +66,22 @@
 - A moved piece's old place is the one that gives it the most frames, of those that no other has.
 - A piece that's only partly in its old place has moved if at least as many of its frames have left
   their place as have kept it. So extending it by a few frames neither hides a move nor makes one.
-- A piece has "merely moved" if none of its frames is new work in any department, counting its spare
-  frames when they're owed. Some may still be scheduled.
+- In the usual report, a piece has "merely moved" if none of its frames is new work in any
+  department, counting its spare frames when they're owed. Some may still be scheduled.
+
+## Other rules of `--changes`
+- The two edits are compared frame by frame in each department, by source shot and number. A frame
+  that's owed in both is no change, even if its nearest artist differs. Nor is one that the same
+  artist has to stop under the same name in both, whatever the reasons.
+- A NEWLY list has the latest edit's lines, cut down to the frames that changed. They keep their
+  notes, but the edit's names in a note cover only the frames that are left.
+- A NO LONGER list has the previous edit's lines, cut down likewise, and split where the note
+  changes. It says where the frames stand now: `in the edit`, `spare` (even if spare frames are
+  owed), `not in the edit`, or `shot canceled` if no piece of the shot remains, tracked or not.
+- Lines keep their artist, name and numbers, and aren't joined. They're in order of department and
+  artist, then new work before scheduled, and then as in their own edit's report.
+- Only tracked shots are listed as newly canceled or no longer canceled, under the tracker's names
+  and in its order. A name that's no longer canceled has no note.
+- A shot that the tracker lacks is only listed if the previous edit had no piece of it.
+- A piece has "merely moved" if no department newly owes any of its frames, counting its spare
+  frames when they're owed. Some may have been owed already.
