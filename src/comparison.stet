@@ -49,7 +49,7 @@ pub fn Comparison.new(
   tracker = rows.map(row => Work { ..row, piece: pairing.place_elsewhere(row.piece) })
   cut = pieces.map(piece => pairing.place_in_edit(piece))
   squared = Plan(cut, tracker, handles)
-  lines = findings.list(cut, squared, handles)
+  lines = findings.list(squared)
   Comparison { cut, tracker, handles, plan: squared, lines }
 }
 

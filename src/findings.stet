@@ -2,9 +2,9 @@
 import text_search
 import ./assign { is_nearest }
 import ./balance { Balance, Job, times_listed, times_under }
-import ./episode { Label, Piece, Work }
+import ./episode { Label, Work }
 import ./frames { FrameSet, Span }
-import ./plan { Account, Handles, Plan }
+import ./plan { Account, Plan }
 
 pub table Kind | title: Str {
   new_work     | "NEW WORK"
@@ -176,23 +176,8 @@ fn from_jobs(kind: Kind, account: Account, jobs: [Job], why: Str?) -> List<Findi
   found
 }
 
-// Says where the edit needs new frames under another name or other numbers.
-fn other_names(span: Span, linked: [Piece], handles: Handles) -> Text {
-  places = linked.filter_map(piece => {
-    needed = try piece.span.widened(handles.owed_count()).shared_with(span)
-    "{piece.name} {piece.as_written(needed)}"
-  })
-
-  if places.is_empty() { "" } else { ", for {Set.of(places).keys().join(", ")}" }
-}
-
 // New work has no row, so it's given in the source shot's name and numbers.
-fn from_new_work(
-  account: Account,
-  balance: Balance,
-  linked: [Piece],
-  handles: Handles,
-) -> List<Finding> {
+fn from_new_work(account: Account, balance: Balance) -> List<Finding> {
   claim every line in result {
     line.kind is :new_work and line.account == account and is_assigned(line, balance.rows)
   }
@@ -217,7 +202,7 @@ fn from_new_work(
     artist: each.artist,
     name: account.shot,
     written: each.span,
-    why: each.placement.text + other_names(each.span, linked, handles),
+    why: each.placement.text,
   })
 }
 
@@ -283,13 +268,7 @@ proof fn has_one_kind(found: [Finding], kind: Kind, account: Account) {
   }
 }
 
-fn from_balance(
-  account: Account,
-  balance: Balance,
-  is_canceled: Bool,
-  linked: [Piece],
-  handles: Handles,
-) -> List<Finding> {
+fn from_balance(account: Account, balance: Balance, is_canceled: Bool) -> List<Finding> {
   claim every line in result {
     line.account == account and is_backed(line, balance, is_canceled)
   }
@@ -299,7 +278,7 @@ fn from_balance(
   claim repeats_no_stop(result, account)
 
   why_unused = if is_canceled { "shot canceled" } else { "not in the edit" }
-  new_work = from_new_work(account, balance, linked, handles)
+  new_work = from_new_work(account, balance)
   scheduled = from_jobs(:scheduled, account, balance.scheduled, none)
   stopped = from_jobs(:stop, account, balance.dropped, why_unused)
     + from_jobs(:stop, account, balance.redone, "already finished")
@@ -340,11 +319,10 @@ pub spec fn are_lines_of(found: [Finding], plan: Plan) -> Bool {
 }
 
 // They're in order of department and artist, and then of each shot's first place in the edit.
-pub fn list(cut: [Piece], plan: Plan, handles: Handles) -> List<Finding> {
+pub fn list(plan: Plan) -> List<Finding> {
   claim are_lines_of(result, plan)
 
   canceled = Set.of(plan.canceled)
-  linked = cut.filter(piece => piece.is_linked()).group_by(piece => piece.shot)
   var found = List<Finding>()
   for account, balance in plan.balances {
     invariant every line in found { is_planned(line, plan) and not _rest.has(line.account) }
@@ -358,8 +336,7 @@ pub fn list(cut: [Piece], plan: Plan, handles: Handles) -> List<Finding> {
 
     invariant every each: Account { repeats_no_stop(found, each) }
 
-    pieces = linked.get(account.shot) else []
-    found.append(from_balance(account, balance, canceled.has(account.shot), pieces, handles))
+    found.append(from_balance(account, balance, canceled.has(account.shot)))
   }
 
   in_handout_order(found)

@@ -3,6 +3,7 @@ import unicode
 import ./comparison { Comparison }
 import ./episode { Department, Piece }
 import ./findings { Finding, Kind }
+import ./frames { Span }
 import ./new_shots
 import ./order
 import ./plan { Handles }
@@ -65,8 +66,30 @@ fn by_artist(found: [Finding]) -> Text {
   )
 }
 
-fn details(kind: Kind, found: [Finding]) -> Text {
-  rows: List<List<Text>> = found.filter(each => each.kind == kind).map(each => [
+// Says where the edit needs new frames under another name or other numbers.
+fn other_names(span: Span, linked: [Piece], handles: Handles) -> Text {
+  places = linked.filter_map(piece => {
+    needed = try piece.span.widened(handles.owed_count()).shared_with(span)
+    "{piece.name} {piece.as_written(needed)}"
+  })
+
+  if places.is_empty() { "" } else { ", for {Set.of(places).keys().join(", ")}" }
+}
+
+// Adds the edit's names for the frames to each note on new work.
+fn with_other_names(take found: List<Finding>, compared: Comparison) -> List<Finding> {
+  linked = compared.cut.filter(piece => piece.is_linked()).group_by(piece => piece.shot)
+  for edit line in found {
+    if line.kind is :new_work and linked.get(line.account.shot) is some(pieces) {
+      line.why += other_names(line.span, pieces, compared.handles)
+    }
+  }
+
+  found
+}
+
+fn details(title: Str, found: [Finding]) -> Text {
+  rows: List<List<Text>> = found.map(each => [
     each.account.department.name,
     artist_text(each.artist),
     each.name,
@@ -75,7 +98,7 @@ fn details(kind: Kind, found: [Finding]) -> Text {
     each.why,
   ])
 
-  section(kind.title, ["Department", "Artist", "Shot", "Frames", "Count#", "Note"], rows)
+  section(title, ["Department", "Artist", "Shot", "Frames", "Count#", "Note"], rows)
 }
 
 fn canceled_shots(compared: Comparison) -> Text {
@@ -102,7 +125,13 @@ pub fn of_work(compared: Comparison) -> Text {
   var text = introduction(compared.cut, compared.handles)
   text.add(by_department(compared) + by_artist(compared.lines))
   text.add(shot_changes(compared))
-  for kind in Kind.all { text.add(details(kind, compared.lines)) }
+  for kind in Kind.all {
+    lines = compared.lines.filter(each => each.kind == kind)
+    text.add(
+      details(kind.title, if kind is :new_work { with_other_names(lines, compared) } else { lines })
+    )
+  }
+
   text
 }
 
