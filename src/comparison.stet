@@ -53,6 +53,16 @@ pub fn Comparison.new(
   Comparison { cut, tracker, handles, plan: squared, lines }
 }
 
+// Squares another edit with the same tracker and spare frames. It has already been through its
+// links.
+pub fn Comparison.with_cut(self, take cut: List<Piece>) -> Comparison {
+  claim result.cut == old cut and result.tracker == @tracker and result.handles == @handles
+
+  squared = Plan(cut, @tracker, @handles)
+  lines = findings.list(squared)
+  Comparison { cut, tracker: @tracker, handles: @handles, plan: squared, lines }
+}
+
 // Returns the tracker's names for the canceled shots, since that's where they have to be struck
 // off.
 pub fn Comparison.canceled_names(self) -> List<Text> {

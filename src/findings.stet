@@ -291,7 +291,7 @@ fn from_balance(account: Account, balance: Balance, is_canceled: Bool) -> List<F
   new_work + scheduled + stopped + wasted
 }
 
-fn in_handout_order(take found: List<Finding>) -> List<Finding> {
+pub fn in_handout_order(take found: List<Finding>) -> List<Finding> {
   claim is_permutation(result, old found)
 
   found.sorted_by(

@@ -1,6 +1,8 @@
 import cli
 import io
 import system
+import ./change_report
+import ./changes { Changes }
 import ./comparison { Comparison }
 import ./episode { Piece, Work }
 import ./input
@@ -22,7 +24,10 @@ data Options {
   previous_links: cli.File?,  // the links as they stood for the previous edit
   handles: HandleCount = 8,   // the spare frames to keep at each end of a piece
   owe_handles: Bool,          // count missing spare frames as owed
-} where previous_links is none or previous is not none, "--previous-links needs --previous"
+  changes: Bool,              // report only what has changed since the previous edit
+}
+  where previous_links is none or previous is not none, "--previous-links needs --previous",
+    not changes or previous is not none, "--changes needs --previous"
 
 Options is cli.Cli { cut as "EDIT", tracker as "TRACKER" }
 
@@ -70,6 +75,8 @@ fn compare(options: Options) -> Text {
   } else {
     (order.of_tracker(compared.tracker), "THE TRACKER'S ORDER")
   }
+
+  if options.changes { return change_report.of_work(Changes(earlier, compared)) }
 
   report.of_work(compared)
     + report.of_moves(compared, earlier, source)

@@ -1,5 +1,6 @@
 // These tests run the real main on a simulated machine.
 import server/scenarios { CommandResult, run_command, write_file }
+import ./change_model { Line, Recut, measures }
 import ./episode { Department }
 import ./model { Entry, Episode, Fate, Name, Previous }
 
@@ -493,10 +494,10 @@ test "renaming and renumbering shots moves nothing" (drawn: Episode) with scenar
   })
 }
 
-fn report_since(drawn: Episode, earlier: Episode) -> Text {
+fn report_since(drawn: Episode, earlier: Episode, options: Str = "") -> Text {
   write_file("old.csv", earlier.edit_file())
   write_file("old-links.csv", earlier.links_file())
-  report_for(drawn, with_previous)
+  report_for(drawn, "{with_previous} {options}")
 }
 
 fn places_moved(printed: Str) -> List<Text> {
@@ -564,6 +565,89 @@ test "shuffling the edit changes nobody's work" (drawn: Episode, ranks: [u8; 6])
       // The lines, and the names in a note, are in the edit's order.
       expect cells_under(after, title).map(cells => cells[..5].join(" ")).sorted()
         == cells_under(before, title).map(cells => cells[..5].join(" ")).sorted()
+    }
+  })
+}
+
+const changes_since = "--previous old.csv --changes"
+
+fn previous_edit(rows: Str) { write_file("old.csv", "shot,first,last\n{rows}") }
+
+test "--changes needs a previous edit, and refuses what the usual report does" with scenarios {
+  with_renumbering(() => {
+    expect run_command("edit.csv tracker.csv --changes")
+      == CommandResult { exit_code: 2, stderr: "recut: --changes needs --previous (see --help)\n" }
+    previous_edit(each("", "s005,9,1", "s010,1,40"))
+    command = "edit.csv tracker.csv --links links.csv --previous old.csv"
+    expect run_command(command).exit_code == 1
+    expect run_command("{command} --changes") == run_command(command)
+  })
+}
+
+test "a line that's cut in two keeps its note, with the edit's names for each part" with scenarios {
+  with_files("b,101,140", "a,layout,Ana,1,10,done", () => {
+    link("b,a,-100,")
+    previous_edit("a,21,30")
+    expect rows_under("NEWLY OWED", "{linked} {changes_since}")[..2] == [
+      "layout Ana a 11-20 10 extend the tail, for b 111-120",
+      "layout Ana a 31-40 10 extend the tail, for b 131-140",
+    ]
+  })
+}
+
+test "an artist's new work comes before scheduled work, and lines aren't joined" with scenarios {
+  tracker = "a,layout,Ana,1,5,wip\na,layout,Ana,6,10,wip\nb,layout,Ana,1,5,done"
+  with_files("a,1,10\nb,1,10", tracker, () => {
+    previous_edit("b,1,5")
+    expect rows_under("NEWLY OWED", changes_since)[..3] == [
+      "layout Ana b 6-10 5 extend the tail",
+      "layout Ana a 1-5 5 ongoing",
+      "layout Ana a 6-10 5 ongoing",
+    ]
+  })
+}
+
+test "a line that no longer holds is split by where its frames stand" with scenarios {
+  with_files("a,11,20\na,41,50", "a,color,Ana,1,45,wip", () => {
+    previous_edit("a,1,2")
+    expect rows_under("NO LONGER TO STOP", "--handles 2 --owe-handles {changes_since}") == [
+      "color Ana a 9-10 2 spare",
+      "color Ana a 11-20 10 in the edit",
+      "color Ana a 21-22 2 spare",
+      "color Ana a 39-40 2 spare",
+      "color Ana a 41-45 5 in the edit",
+    ]
+  })
+}
+
+fn lines_in(printed: Str) -> List<Line> {
+  listings.flat_map(((fate, title)) => cells_under(printed, title).map(cells => {
+    [department, artist, shot, frames, _, note] = cells else panic("six cells")
+    name = Name.from_name(shot) else panic("a shot")
+    Line { fate, department, artist, name, frames: frames_in(frames), note }
+  }))
+}
+
+// Returns the usual report for the previous edit, against today's tracker.
+fn report_before(drawn: Episode, earlier: Episode) -> Text {
+  write_files(drawn.without_other_links())
+  write_file("edit.csv", drawn.unlinked_file(earlier))
+  run_command("edit.csv tracker.csv --links links.csv {drawn.options()}").stdout
+}
+
+test "the changes agree with comparing two usual reports a frame at a time" (
+  drawn: Episode,
+  previous: Previous,
+) with scenarios {
+  scenarios.run(main, autostart: false, () => {
+    earlier = drawn.as_of(previous)
+    before = report_before(drawn, earlier)
+    now = report_since(drawn, earlier)
+    recut = Recut { drawn, earlier, before: lines_in(before), now: lines_in(now) }
+    printed = report_since(drawn, earlier, "--changes")
+    for measure in measures {
+      expect cells_under(printed, "NEWLY {measure.upper_ascii()}") == recut.newly(measure)
+      expect cells_under(printed, "NO LONGER {measure.upper_ascii()}") == recut.no_longer(measure)
     }
   })
 }

@@ -31,7 +31,7 @@ pub data Episode {
 pub data Previous { cut: Cut, links: [Link?; 4] }
 
 // A frame, in the name and numbers that its links lead to.
-data Drawing { shot: Name, frame: Int }
+pub data Drawing { shot: Name, frame: Int }
 
 fn Clip.last(self) -> Int { @first + @extra }
 
@@ -42,7 +42,7 @@ fn Episode.tracker(self) -> List<Row> { @rows.filter_map(row => row) }
 // Only a link to an earlier name holds outside the edit, so there's never a circle to refuse.
 fn Link.holds_elsewhere(self, name: Name) -> Bool { not @is_other and Int(@source) < Int(name) }
 
-fn Episode.in_tracker(self, name: Name, frame: Int) -> Drawing {
+pub fn Episode.in_tracker(self, name: Name, frame: Int) -> Drawing {
   if @links[Int(name)] is some(link) and link.holds_elsewhere(name) {
     return @in_tracker(link.source, frame + link.offset)
   }
@@ -50,7 +50,7 @@ fn Episode.in_tracker(self, name: Name, frame: Int) -> Drawing {
   Drawing { shot: name, frame }
 }
 
-fn Episode.in_edit(self, name: Name, frame: Int) -> Drawing {
+pub fn Episode.in_edit(self, name: Name, frame: Int) -> Drawing {
   link = @links[Int(name)] else return Drawing { shot: name, frame }
   @in_tracker(link.source, frame + link.offset)
 }
@@ -89,6 +89,16 @@ pub fn Episode.unlinked_file(self, version: Episode) -> Text {
   text
 }
 
+// Keeps only the links that apply to the tracker.
+pub fn Episode.without_other_links(self) -> Episode {
+  var links = @links
+  for name in Name.all {
+    if links[Int(name)] is some(link) and not link.holds_elsewhere(name) { links[Int(name)] = none }
+  }
+
+  Episode { ..self, links }
+}
+
 // Whether a link marked `other` gives the name another source or offset.
 pub fn Episode.is_renumbered(self, name: Name) -> Bool {
   link = @links[Int(name)] else return false
@@ -123,7 +133,7 @@ pub fn Episode.options(self) -> Text {
 }
 
 // Returns the piece's own number for a drawing that's at most `reach` frames beyond its ends.
-fn Episode.number_in_piece(self, clip: Clip, drawing: Drawing, reach: Int) -> Int? {
+pub fn Episode.number_in_piece(self, clip: Clip, drawing: Drawing, reach: Int) -> Int? {
   for frame in clip.first - reach..=clip.last() + reach {
     if @in_edit(clip.name, frame) == drawing { return frame }
   }
@@ -131,11 +141,11 @@ fn Episode.number_in_piece(self, clip: Clip, drawing: Drawing, reach: Int) -> In
   none
 }
 
-fn Episode.shows(self, drawing: Drawing, reach: Int) -> Bool {
+pub fn Episode.shows(self, drawing: Drawing, reach: Int) -> Bool {
   @cut.any(clip => @number_in_piece(clip, drawing, reach) is not none)
 }
 
-fn Episode.owed_spare(self) -> Int {
+pub fn Episode.owed_spare(self) -> Int {
   if @are_owed { @spare } else { 0 }
 }
 
@@ -279,10 +289,13 @@ pub fn Episode.tracked_alike(self) -> Episode {
   Episode { ..self, rows }
 }
 
+pub fn Episode.linked_clips(self) -> List<Clip> {
+  @cut.filter(clip => @in_edit(clip.name, 0) != Drawing { shot: clip.name, frame: 0 })
+}
+
 // Returns the names and numbers that linked pieces have for some frames of `shot`.
 pub fn Episode.other_names(self, shot: Name, frames: [Int]) -> Set<Text> {
-  linked = @cut.filter(clip => @in_edit(clip.name, 0) != Drawing { shot: clip.name, frame: 0 })
-  Set.of(linked.flat_map(clip => frames.filter_map(frame => {
+  Set.of(@linked_clips().flat_map(clip => frames.filter_map(frame => {
     "{clip.name.name} {try @number_in_piece(clip, Drawing { shot, frame }, @owed_spare())}"
   })))
 }

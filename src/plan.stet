@@ -77,7 +77,7 @@ pub spec fn is_squared(
     and every job in found.dropped { not (job.frames.has(frame) and kept) }
 }
 
-fn frames_near(pieces: [Piece], reach: HandleCount) -> FrameSet {
+pub fn frames_near(pieces: [Piece], reach: HandleCount) -> FrameSet {
   claim every frame: Int {
     result.has(frame)
       == any piece in pieces { piece.span.first - reach <= frame <= piece.span.last + reach }

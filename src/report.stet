@@ -27,9 +27,14 @@ fn section(title: Str, headings: [Str], rows: [List<Text>]) -> Text {
   text
 }
 
-fn introduction(cut: [Piece], handles: Handles) -> Text {
-  pieces = cut.size.with_noun("piece", "pieces")
-  frames = cut.sum(piece => piece.span.count()).with_noun("frame", "frames")
+// Returns an edit's numbers of pieces and of frames, each with its noun.
+pub fn length_of(cut: [Piece]) -> (Text, Text) {
+  frames = cut.sum(piece => piece.span.count())
+  (cut.size.with_noun("piece", "pieces"), frames.with_noun("frame", "frames"))
+}
+
+pub fn introduction(cut: [Piece], handles: Handles) -> Text {
+  (pieces, frames) = length_of(cut)
   spare = handles.count.with_noun("spare frame", "spare frames")
   verb = if handles.are_owed { "needs" } else { "may keep" }
   "The edit has {pieces} and runs for {frames}. Each piece {verb} {spare} at each end.\n"
@@ -77,7 +82,7 @@ fn other_names(span: Span, linked: [Piece], handles: Handles) -> Text {
 }
 
 // Adds the edit's names for the frames to each note on new work.
-fn with_other_names(take found: List<Finding>, compared: Comparison) -> List<Finding> {
+pub fn with_other_names(take found: List<Finding>, compared: Comparison) -> List<Finding> {
   linked = compared.cut.filter(piece => piece.is_linked()).group_by(piece => piece.shot)
   for edit line in found {
     if line.kind is :new_work and linked.get(line.account.shot) is some(pieces) {
@@ -88,7 +93,7 @@ fn with_other_names(take found: List<Finding>, compared: Comparison) -> List<Fin
   found
 }
 
-fn details(title: Str, found: [Finding]) -> Text {
+pub fn details(title: Str, found: [Finding]) -> Text {
   rows: List<List<Text>> = found.map(each => [
     each.account.department.name,
     artist_text(each.artist),
