@@ -109,3 +109,42 @@ pub fn Recut.no_longer(self, measure: Str) -> List<List<Text>> {
       .map(run => line.cells(run, @standing(@drawing(line, run[0]))))
   })
 }
+
+fn sum_of(rows: [List<Text>], department: Str, artist: Str?) -> Int {
+  rows
+    .filter(cells => cells[0] == department and (artist is none or artist == cells[1]))
+    .sum(cells => cells[4].to_int() else panic("a count"))
+}
+
+fn frames_on(lines: [Line], department: Str, measure: Str) -> Int {
+  lines
+    .filter(line => line.department == department and line.measure() == measure)
+    .sum(line => line.frames.size)
+}
+
+pub fn Recut.by_department(self) -> List<Text> {
+  listed = measures.map(measure => (measure, @newly(measure), @no_longer(measure)))
+  Department.all.flat_map(department => listed.map(((measure, newly, no_longer)) => {
+    name = department.name
+    "{name} {measure} {frames_on(@before, name, measure)} {sum_of(newly, name, none)} "
+      + "{sum_of(no_longer, name, none)} {frames_on(@now, name, measure)}"
+  }))
+}
+
+pub fn Recut.by_artist(self) -> List<Text> {
+  listed = measures.map(measure => (measure, @newly(measure), @no_longer(measure)))
+  var rows = List<Text>()
+  for department in Department.all {
+    for artist in ["ana", "bo", "(unassigned)"] {
+      for (measure, newly, no_longer) in listed {
+        more = sum_of(newly, department.name, artist)
+        fewer = sum_of(no_longer, department.name, artist)
+        if more + fewer > 0 {
+          rows.push("{department.name} {artist} {measure} {more} {fewer}")
+        }
+      }
+    }
+  }
+
+  rows
+}

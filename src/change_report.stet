@@ -1,12 +1,39 @@
 // Lays out the report of what a recut changes.
+import ./change_totals { DepartmentChange }
 import ./changes { Changes, Measure, measure_of }
+import ./episode { Department }
 import ./findings { Finding }
-import ./report { details }
+import ./report { artist_text, details, section }
 
 fn introduction(recut: Changes) -> Text {
   (pieces, frames) = report.length_of(recut.before.cut)
   report.introduction(recut.now.cut, recut.now.handles)
     + "The previous edit had {pieces} and ran for {frames}.\n"
+}
+
+fn by_department(recut: Changes) -> Text {
+  rows: List<List<Text>> = Department.all.flat_map(department => Measure.all.map(measure => {
+    sums = DepartmentChange.of(recut, department, measure)
+    [department.name, measure.text, "{sums.before}", "{sums.more}", "{sums.fewer}", "{sums.now}"]
+  }))
+
+  section(
+    "CHANGES BY DEPARTMENT",
+    ["Department", "Frames", "Before#", "More#", "Fewer#", "Now#"],
+    rows,
+  )
+}
+
+fn by_artist(recut: Changes) -> Text {
+  rows: List<List<Text>> = change_totals.by_artist(recut).map(row => [
+    row.department.name,
+    artist_text(row.artist),
+    row.measure.text,
+    "{row.more}",
+    "{row.fewer}",
+  ])
+
+  section("CHANGES BY ARTIST", ["Department", "Artist", "Frames", "More#", "Fewer#"], rows)
 }
 
 // Each artist's new work comes before their scheduled work.
@@ -17,7 +44,7 @@ fn listed(lines: [Finding], measure: Measure) -> List<Finding> {
 }
 
 pub fn of_work(recut: Changes) -> Text {
-  var text = introduction(recut)
+  var text = introduction(recut) + by_department(recut) + by_artist(recut)
   for measure in Measure.all {
     more = report.with_other_names(listed(recut.more, measure), recut.now)
     text.add(details("NEWLY {measure.title}", more))

@@ -2,7 +2,7 @@
 import text_search
 import ./assign { is_nearest }
 import ./balance { Balance, Job, times_listed, times_under }
-import ./episode { Label, Work }
+import ./episode { Department, Label, Work }
 import ./frames { FrameSet, Span }
 import ./plan { Account, Plan }
 
@@ -291,17 +291,14 @@ fn from_balance(account: Account, balance: Balance, is_canceled: Bool) -> List<F
   new_work + scheduled + stopped + wasted
 }
 
+pub fn handout_rank(department: Department, artist: Str) -> (Int, Bool, Text, Text) {
+  (Int(department), artist.is_empty(), text_search.fold(artist), artist)
+}
+
 pub fn in_handout_order(take found: List<Finding>) -> List<Finding> {
   claim is_permutation(result, old found)
 
-  found.sorted_by(
-    each => (
-      Int(each.account.department),
-      each.artist.is_empty(),
-      text_search.fold(each.artist),
-      each.artist,
-    )
-  )
+  found.sorted_by(each => handout_rank(each.account.department, each.artist))
 }
 
 pub spec fn is_planned(line: Finding, plan: Plan) -> Bool {

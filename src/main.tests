@@ -26,11 +26,16 @@ fn cells_under(printed: Str, title: Str) -> List<List<Text>> {
   })
 }
 
-// Runs the tool, and returns the rows under one title, with single spaces between their cells.
+// Returns the rows under one title, with single spaces between their cells.
+fn joined_under(printed: Str, title: Str) -> List<Text> {
+  cells_under(printed, title).map(cells => cells.join(" "))
+}
+
+// Runs the tool, and returns the rows under one title.
 fn rows_under(title: Str, options: Str = "") -> List<Text> {
   result = run_command("edit.csv tracker.csv {options}")
   expect result.exit_code == 0
-  cells_under(result.stdout, title).map(cells => cells.join(" "))
+  joined_under(result.stdout, title)
 }
 
 fn refusal(message: Str) -> CommandResult {
@@ -649,5 +654,69 @@ test "the changes agree with comparing two usual reports a frame at a time" (
       expect cells_under(printed, "NEWLY {measure.upper_ascii()}") == recut.newly(measure)
       expect cells_under(printed, "NO LONGER {measure.upper_ascii()}") == recut.no_longer(measure)
     }
+
+    expect joined_under(printed, "CHANGES BY DEPARTMENT") == recut.by_department()
+    expect joined_under(printed, "CHANGES BY ARTIST") == recut.by_artist()
+  })
+}
+
+test "the changes lead from Before to the usual report's totals" (
+  drawn: Episode,
+  previous: Previous,
+) with scenarios {
+  scenarios.run(main, autostart: false, () => {
+    usual = cells_under(report_for(drawn), "FRAMES BY DEPARTMENT").flat_map(cells => {
+      [number(cells[3]) + number(cells[4]), number(cells[5]), number(cells[6])]
+    })
+
+    rows = cells_under(report_since(drawn, drawn.as_of(previous), "--changes"), "CHANGES BY DEP")
+    expect rows.map(cells => number(cells[5])) == usual
+    expect rows.map(cells => number(cells[2]) + number(cells[3]) - number(cells[4])) == usual
+  })
+}
+
+test "moving, renaming, splitting and repeating frames changes no work" (
+  drawn: Episode,
+  splits: [model.Extra; 6],
+  ranks: [u8; 18],
+) with scenarios {
+  scenarios.run(main, autostart: false, () => {
+    // The previous edit has the drawings' own names. It splits each piece, and repeats its head.
+    var pieces = List<Text>()
+    for at, clip in drawn.cut {
+      start = drawn.in_edit(clip.name, clip.first)
+      split = min(splits[at], clip.extra)
+      head = "{start.shot.name},{start.frame},{start.frame + split}\n"
+      pieces.extend([head, head])
+      if split < clip.extra {
+        pieces.push("{start.shot.name},{start.frame + split + 1},{start.frame + clip.extra}\n")
+      }
+    }
+
+    shuffle = List.filled_by(pieces.size, at => at).sorted_by(at => ranks[at])
+    previous_edit(shuffle.map(at => pieces[at]).join(""))
+    link_previous("")
+    printed = report_for(drawn, "{with_previous} --changes")
+    expect cells_under(printed, "CHANGES BY DEP").all(cells => cells[3] == "0" and cells[4] == "0")
+    for block in printed.split_text("\n\n")[2..] {
+      expect block.starts_with("MOVED") or block.trim().ends_with("\n  none")
+    }
+  })
+}
+
+test "artists' changes are in the usual order, whichever list has them" with scenarios {
+  tracker = "a,color,Zoé,1,5,wip\nb,color,élodie,1,5,wip\nc,color,,1,5,wip\nd,color,Farid,1,5,wip"
+  with_files("a,1,5\nc,1,5", tracker, () => {
+    previous_edit("b,1,5\nd,1,5")
+    expect rows_under("CHANGES BY ARTIST", changes_since)[2..] == [
+      "color élodie owed 0 5",
+      "color élodie to stop 5 0",
+      "color Farid owed 0 5",
+      "color Farid to stop 5 0",
+      "color Zoé owed 5 0",
+      "color Zoé to stop 0 5",
+      "color (unassigned) owed 5 0",
+      "color (unassigned) to stop 0 5",
+    ]
   })
 }

@@ -9,12 +9,12 @@ import ./order
 import ./plan { Handles }
 import ./totals { Summary, Totals }
 
-fn artist_text(artist: Str) -> Text {
+pub fn artist_text(artist: Str) -> Text {
   if artist.is_empty() { "(unassigned)" } else { artist }
 }
 
 // A heading that ends in # is for a column of numbers.
-fn section(title: Str, headings: [Str], rows: [List<Text>]) -> Text {
+pub fn section(title: Str, headings: [Str], rows: [List<Text>]) -> Text {
   if rows.is_empty() { return "\n{title}\n  none\n" }
   alignments: List<unicode.Align> =
     headings.map(each => if each.ends_with("#") { :right } else { :left })
