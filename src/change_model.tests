@@ -97,6 +97,25 @@ fn Recut.has_now(self, shot: Name) -> Bool {
   @drawn.cut.any(clip => @drawn.in_edit(clip.name, 0).shot == shot)
 }
 
+pub fn Recut.had_before(self, shot: Name) -> Bool {
+  @earlier.cut.any(clip => @drawn.in_tracker(@earlier.in_edit(clip.name, 0).shot, 0).shot == shot)
+}
+
+// Whether the previous edit had a piece of the shot that the tracker has under this name.
+pub fn Recut.had_tracked(self, name: Name) -> Bool { @had_before(@drawn.in_tracker(name, 0).shot) }
+
+pub fn Recut.no_longer_canceled(self) -> List<Text> {
+  var names = List<Text>()
+  for row in @drawn.rows {
+    name = row?.clip.name else continue
+    if @has_now(@drawn.in_tracker(name, 0).shot) and not @had_tracked(name) {
+      names.push_unique(name.name)
+    }
+  }
+
+  names
+}
+
 fn Recut.standing(self, drawing: Drawing) -> Text {
   if @drawn.shows(drawing, 0) { return "in the edit" }
   if @drawn.shows(drawing, @drawn.spare) { return "spare" }

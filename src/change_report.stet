@@ -36,6 +36,16 @@ fn by_artist(recut: Changes) -> Text {
   section("CHANGES BY ARTIST", ["Department", "Artist", "Frames", "More#", "Fewer#"], rows)
 }
 
+fn shot_changes(recut: Changes) -> Text {
+  report.canceled_shots("NEWLY CANCELED SHOTS", recut.newly_canceled(), recut.now.cut)
+    + section("SHOTS NO LONGER CANCELED", ["Shot"], recut.no_longer_canceled().map(name => [name]))
+    + report.untracked_shots(
+      "ADDED SHOTS THAT THE TRACKER LACKS",
+      recut.added_pieces(),
+      recut.now.tracker,
+    )
+}
+
 // Each artist's new work comes before their scheduled work.
 fn listed(lines: [Finding], measure: Measure) -> List<Finding> {
   findings.in_handout_order(
@@ -45,6 +55,7 @@ fn listed(lines: [Finding], measure: Measure) -> List<Finding> {
 
 pub fn of_work(recut: Changes) -> Text {
   var text = introduction(recut) + by_department(recut) + by_artist(recut)
+  text.add(shot_changes(recut))
   for measure in Measure.all {
     more = report.with_other_names(listed(recut.more, measure), recut.now)
     text.add(details("NEWLY {measure.title}", more))

@@ -1,6 +1,6 @@
 // Finds what a recut changes, by comparing the lines of two edits' reports a frame at a time.
 import ./comparison { Comparison }
-import ./episode { Label, Piece }
+import ./episode { Label, Piece, Work }
 import ./findings { Finding, Kind }
 import ./frames { FrameSet, Span }
 import ./plan { Account, HandleCount }
@@ -106,4 +106,25 @@ pub fn Changes.new(take previous: List<Piece>, take now: Comparison) -> Changes 
   more = unmatched(now.lines, before.lines)
   fewer = with_standing(unmatched(before.lines, now.lines), now)
   Changes { before, now, more, fewer }
+}
+
+// Returns the tracker's names for the shots that the first edit has a piece of, and the second
+// lacks.
+fn names_lost(tracker: [Work], first: [Piece], second: [Piece]) -> List<Text> {
+  lost = Set.of(first.map(piece => piece.shot)).difference(Set.of(second.map(piece => piece.shot)))
+  Set.of(tracker.filter(row => lost.has(row.piece.shot)).map(row => row.piece.name)).keys()
+}
+
+pub fn Changes.newly_canceled(self) -> List<Text> {
+  names_lost(@now.tracker, @before.cut, @now.cut)
+}
+
+pub fn Changes.no_longer_canceled(self) -> List<Text> {
+  names_lost(@now.tracker, @now.cut, @before.cut)
+}
+
+// Returns the latest edit's pieces of the shots that the previous edit had none of.
+pub fn Changes.added_pieces(self) -> List<Piece> {
+  earlier = Set.of(@before.cut.map(piece => piece.shot))
+  @now.cut.filter(piece => not earlier.has(piece.shot))
 }

@@ -589,6 +589,28 @@ test "--changes needs a previous edit, and refuses what the usual report does" w
   })
 }
 
+test "a shot that comes back is listed bare, under each of the tracker's names" with scenarios {
+  tracker = "c,color,Ana,1,9,wip\nb,color,Ana,1,9,wip\na,color,Ana,1,9,wip\nz,color,Ana,1,9,wip"
+  with_files("b,1,9\nd,1,9", tracker, () => {
+    link("b,a,0,other\nd,b,0,\nc,a,10,same")
+    previous_edit("z,1,9")
+    link_previous("")
+    options = "{linked} {with_previous} --changes"
+    expect rows_under("SHOTS NO LONGER CANCELED", options) == ["c", "b", "a"]
+    expect rows_under("NEWLY CANCELED", options) == ["z"]
+  })
+}
+
+test "an untracked shot isn't added or canceled by a new name or other frames" with scenarios {
+  with_files("y,21,30", "", () => {
+    link("y,x,0,")
+    previous_edit("x,1,10")
+    expect rows_under("ADDED SHOTS", "{linked} {changes_since}").is_empty()
+    expect rows_under("NO LONGER OWED", "{linked} {changes_since}")[0]
+      == "layout (unassigned) x 1-10 10 not in the edit"
+  })
+}
+
 test "a line that's cut in two keeps its note, with the edit's names for each part" with scenarios {
   with_files("b,101,140", "a,layout,Ana,1,10,done", () => {
     link("b,a,-100,")
@@ -625,11 +647,12 @@ test "a line that no longer holds is split by where its frames stand" with scena
   })
 }
 
+fn shot_on(line: Str) -> Name { Name.from_name(line.cut(' ').0) else panic("a shot") }
+
 fn lines_in(printed: Str) -> List<Line> {
   listings.flat_map(((fate, title)) => cells_under(printed, title).map(cells => {
     [department, artist, shot, frames, _, note] = cells else panic("six cells")
-    name = Name.from_name(shot) else panic("a shot")
-    Line { fate, department, artist, name, frames: frames_in(frames), note }
+    Line { fate, department, artist, name: shot_on(shot), frames: frames_in(frames), note }
   }))
 }
 
@@ -657,6 +680,11 @@ test "the changes agree with comparing two usual reports a frame at a time" (
 
     expect joined_under(printed, "CHANGES BY DEPARTMENT") == recut.by_department()
     expect joined_under(printed, "CHANGES BY ARTIST") == recut.by_artist()
+    expect joined_under(printed, "NEWLY CANCELED")
+      == joined_under(now, "CANCELED").filter(line => recut.had_tracked(shot_on(line)))
+    expect joined_under(printed, "SHOTS NO LONGER") == recut.no_longer_canceled()
+    expect joined_under(printed, "ADDED SHOTS")
+      == joined_under(now, "SHOTS THAT").filter(line => not recut.had_before(shot_on(line)))
   })
 }
 

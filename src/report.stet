@@ -1,7 +1,7 @@
 // Lays out the report for a terminal.
 import unicode
 import ./comparison { Comparison }
-import ./episode { Department, Piece }
+import ./episode { Department, Piece, Work }
 import ./findings { Finding, Kind }
 import ./frames { Span }
 import ./new_shots
@@ -106,24 +106,25 @@ pub fn details(title: Str, found: [Finding]) -> Text {
   section(title, ["Department", "Artist", "Shot", "Frames", "Count#", "Note"], rows)
 }
 
-fn canceled_shots(compared: Comparison) -> Text {
-  in_edit = Set.of(compared.cut.map(piece => piece.name))
-  lines = compared.canceled_names().map(name => {
+pub fn canceled_shots(title: Str, names: [Text], cut: [Piece]) -> Text {
+  in_edit = Set.of(cut.map(piece => piece.name))
+  lines = names.map(name => {
     if not in_edit.has(name) { return name }
     "{name} (in the tracker; the edit's {name} is another shot)"
   })
 
-  section("CANCELED SHOTS", ["Shot"], lines.map(line => [line]))
+  section(title, ["Shot"], lines.map(line => [line]))
+}
+
+pub fn untracked_shots(title: Str, pieces: [Piece], tracker: [Work]) -> Text {
+  section(title, ["Shot", "Note"], new_shots.list(pieces, tracker)
+    .map(each => [each.shot, each.hint]))
 }
 
 // These come before the details, since a missing link shows here and makes those wrong.
 fn shot_changes(compared: Comparison) -> Text {
-  canceled_shots(compared)
-    + section(
-      "SHOTS THAT THE TRACKER LACKS",
-      ["Shot", "Note"],
-      new_shots.list(compared.cut, compared.tracker).map(each => [each.shot, each.hint]),
-    )
+  canceled_shots("CANCELED SHOTS", compared.canceled_names(), compared.cut)
+    + untracked_shots("SHOTS THAT THE TRACKER LACKS", compared.cut, compared.tracker)
 }
 
 pub fn of_work(compared: Comparison) -> Text {
