@@ -1,7 +1,7 @@
 // A slow model of --changes. It compares the usual reports of two edits, as they're printed, one
 // frame at a time. It shares no function with the program, and has to stay that way.
 import ./episode { Department }
-import ./model { Drawing, Episode, Fate, Name }
+import ./model { Clip, Drawing, Episode, Fate, Name }
 
 // A line of work in a usual report.
 pub data Line {
@@ -127,6 +127,14 @@ pub fn Recut.no_longer(self, measure: Str) -> List<List<Text>> {
     runs_of(line.frames, frame => @standing(@drawing(line, frame)))
       .map(run => line.cells(run, @standing(@drawing(line, run[0]))))
   })
+}
+
+pub fn Recut.note_on_move(self, clip: Clip) -> Text {
+  is_owed = @changed("owed", @now, @before).any(line => line.frames.any(frame => {
+    @drawn.number_in_piece(clip, @drawing(line, frame), @drawn.owed_spare()) is not none
+  }))
+
+  if is_owed { "has newly owed frames" } else { "merely moved" }
 }
 
 fn sum_of(rows: [List<Text>], department: Str, artist: Str?) -> Int {

@@ -53,7 +53,13 @@ fn listed(lines: [Finding], measure: Measure) -> List<Finding> {
   )
 }
 
-pub fn of_work(recut: Changes) -> Text {
+fn moves(recut: Changes) -> Text {
+  report.moves(recut.before.cut, recut.now.cut, "THE PREVIOUS EDIT", piece => {
+    if recut.has_newly_owed(piece) { "has newly owed frames" } else { none }
+  })
+}
+
+pub fn of(recut: Changes) -> Text {
   var text = introduction(recut) + by_department(recut) + by_artist(recut)
   text.add(shot_changes(recut))
   for measure in Measure.all {
@@ -62,5 +68,5 @@ pub fn of_work(recut: Changes) -> Text {
     text.add(details("NO LONGER {measure.title}", listed(recut.fewer, measure)))
   }
 
-  text
+  text + moves(recut)
 }

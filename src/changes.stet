@@ -1,6 +1,6 @@
 // Finds what a recut changes, by comparing the lines of two edits' reports a frame at a time.
 import ./comparison { Comparison }
-import ./episode { Label, Piece, Work }
+import ./episode { Department, Label, Piece, Work }
 import ./findings { Finding, Kind }
 import ./frames { FrameSet, Span }
 import ./plan { Account, HandleCount }
@@ -98,6 +98,7 @@ pub type Changes {
   pub readonly now: Comparison,
   pub readonly more: List<Finding>,   // what only the latest edit's lines say, in their order
   pub readonly fewer: List<Finding>,  // what only the previous edit's lines say, in their order
+  gained: Map<Topic, FrameSet>,       // the frames of `more`
 }
 
 // `previous` has already been through its links.
@@ -105,7 +106,7 @@ pub fn Changes.new(take previous: List<Piece>, take now: Comparison) -> Changes 
   before = now.with_cut(previous)
   more = unmatched(now.lines, before.lines)
   fewer = with_standing(unmatched(before.lines, now.lines), now)
-  Changes { before, now, more, fewer }
+  Changes { before, now, more, fewer, gained: frames_by_topic(more) }
 }
 
 // Returns the tracker's names for the shots that the first edit has a piece of, and the second
@@ -127,4 +128,13 @@ pub fn Changes.no_longer_canceled(self) -> List<Text> {
 pub fn Changes.added_pieces(self) -> List<Piece> {
   earlier = Set.of(@before.cut.map(piece => piece.shot))
   @now.cut.filter(piece => not earlier.has(piece.shot))
+}
+
+// A piece of the latest edit that has moved is said to have merely moved unless this is true.
+pub fn Changes.has_newly_owed(self, piece: Piece) -> Bool {
+  needed = piece.span.widened(@now.handles.owed_count())
+  Department.all.any(department => {
+    topic = Topic { measure: :owed, account: Account { shot: piece.shot, department }, label: none }
+    @gained.get(topic) is some(frames) and frames.overlaps(needed)
+  })
 }

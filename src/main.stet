@@ -76,7 +76,7 @@ fn compare(options: Options) -> Text {
     (order.of_tracker(compared.tracker), "THE TRACKER'S ORDER")
   }
 
-  if options.changes { return change_report.of_work(Changes(earlier, compared)) }
+  if options.changes { return change_report.of(Changes(earlier, compared)) }
 
   report.of_work(compared)
     + report.of_moves(compared, earlier, source)

@@ -647,6 +647,20 @@ test "a line that no longer holds is split by where its frames stand" with scena
   })
 }
 
+test "a moved piece's note goes by what's newly owed, and not by the backlog" with scenarios {
+  tracker = Department.all.map(step => "b,{step.name},Ana,1,12,done\n").join("")
+  with_files("c,1,10\nb,1,12\nd,1,11\na,1,90", tracker + "d,color,Bo,1,20,wip", () => {
+    previous_edit("a,1,90\nd,1,10\nb,1,10\nc,1,10")
+    expect rows_under("MOVED", changes_since) == [
+      "4 1 c 1-10 (the start) merely moved",
+      "3 2 b 1-12 c merely moved",
+      "2 3 d 1-11 b has newly owed frames",
+    ]
+    expect rows_under("MOVED", "{changes_since} --owe-handles")[..2]
+      == ["4 1 c 1-10 (the start) merely moved", "3 2 b 1-12 c has newly owed frames"]
+  })
+}
+
 fn shot_on(line: Str) -> Name { Name.from_name(line.cut(' ').0) else panic("a shot") }
 
 fn lines_in(printed: Str) -> List<Line> {
@@ -685,6 +699,9 @@ test "the changes agree with comparing two usual reports a frame at a time" (
     expect joined_under(printed, "SHOTS NO LONGER") == recut.no_longer_canceled()
     expect joined_under(printed, "ADDED SHOTS")
       == joined_under(now, "SHOTS THAT").filter(line => not recut.had_before(shot_on(line)))
+    expect cells_under(printed, "MOVED") == cells_under(now, "MOVED").map(cells => {
+      cells[..5] + [recut.note_on_move(drawn.cut[number(cells[1]) - 1])]
+    })
   })
 }
 

@@ -141,9 +141,8 @@ pub fn of_work(compared: Comparison) -> Text {
   text
 }
 
-// `source` says where the `earlier` order came from.
-pub fn of_moves(compared: Comparison, earlier: [Piece], source: Str) -> Text {
-  cut = compared.cut
+// `source` says where the `earlier` order came from, and `news` what else has become of a piece.
+pub fn moves(earlier: [Piece], cut: [Piece], source: Str, news: fn(Piece) -> Text?) -> Text {
   rows: List<List<Text>> = order.moves(earlier, cut).map(move => {
     piece = cut[move.now]
     [
@@ -152,7 +151,7 @@ pub fn of_moves(compared: Comparison, earlier: [Piece], source: Str) -> Text {
       piece.name,
       "{piece.as_written(piece.span)}",
       cut.get(move.now - 1)?.name else "(the start)",
-      if compared.has_new_work(piece) { "has new work too" } else { "merely moved" },
+      news(piece) else "merely moved",
     ]
   })
 
@@ -161,6 +160,12 @@ pub fn of_moves(compared: Comparison, earlier: [Piece], source: Str) -> Text {
     ["Was#", "Now#", "Shot", "Frames", "Follows", "Note"],
     rows,
   )
+}
+
+pub fn of_moves(compared: Comparison, earlier: [Piece], source: Str) -> Text {
+  moves(earlier, compared.cut, source, piece => {
+    if compared.has_new_work(piece) { "has new work too" } else { none }
+  })
 }
 
 pub fn of_repeats(cut: [Piece]) -> Text {
