@@ -1,5 +1,6 @@
 // These tests run the real main on a simulated machine.
 import server/scenarios { CommandResult, run_command, write_file }
+import ./change_cases
 import ./change_model { Line, Recut, measures }
 import ./episode { Department }
 import ./model { Entry, Episode, Fate, Name, Previous }
@@ -577,6 +578,14 @@ test "shuffling the edit changes nobody's work" (drawn: Episode, ranks: [u8; 6])
 const changes_since = "--previous old.csv --changes"
 
 fn previous_edit(rows: Str) { write_file("old.csv", "shot,first,last\n{rows}") }
+
+test "the owner's reports of changes" with scenarios {
+  scenarios.run(main, autostart: false, () => {
+    given = change_cases.cases[each(0..change_cases.cases.size)]
+    for (name, text) in given.files { write_file("./{name}", "{text}\n") }
+    expect run_command(given.command) == CommandResult { stdout: "{given.report}\n" }
+  })
+}
 
 test "--changes needs a previous edit, and refuses what the usual report does" with scenarios {
   with_renumbering(() => {
