@@ -1,8 +1,9 @@
 // Lays out the report of what a recut changes.
+import parallel
 import ./change_totals { DepartmentChange }
 import ./changes { Changes, Measure, measure_of }
 import ./episode { Department }
-import ./findings { Finding }
+import ./findings { Finding, Kind }
 import ./report { artist_text, details, section }
 
 fn introduction(recut: Changes) -> Text {
@@ -46,11 +47,21 @@ fn shot_changes(recut: Changes) -> Text {
     )
 }
 
-// Each artist's new work comes before their scheduled work.
+// The lines are in order of department and artist. Each artist's new work is put first.
 fn listed(lines: [Finding], measure: Measure) -> List<Finding> {
-  findings.in_handout_order(
-    lines.filter(line => measure_of(line.kind) == measure).sorted_by(line => Int(line.kind))
-  )
+  kinds = Kind.all.filter(kind => measure_of(kind) == measure)
+  var found = List<Finding>()
+  for own in lines.chunks_by(line => (line.account.department, line.artist[..])) {
+    for kind in kinds { found.append(own.filter(line => line.kind == kind)) }
+  }
+
+  found
+}
+
+fn lists(recut: Changes, measure: Measure) -> Text {
+  more = report.with_other_names(listed(recut.more, measure), recut.now)
+  details("NEWLY {measure.title}", more)
+    + details("NO LONGER {measure.title}", listed(recut.fewer, measure))
 }
 
 fn moves(recut: Changes) -> Text {
@@ -60,13 +71,10 @@ fn moves(recut: Changes) -> Text {
 }
 
 pub fn of(recut: Changes) -> Text {
-  var text = introduction(recut) + by_department(recut) + by_artist(recut)
-  text.add(shot_changes(recut))
-  for measure in Measure.all {
-    more = report.with_other_names(listed(recut.more, measure), recut.now)
-    text.add(details("NEWLY {measure.title}", more))
-    text.add(details("NO LONGER {measure.title}", listed(recut.fewer, measure)))
-  }
+  (top, (work, moved)) = parallel.both_complete(
+    () => introduction(recut) + by_department(recut) + by_artist(recut) + shot_changes(recut),
+    () => (parallel.map(Measure.all, measure => lists(recut, measure)).join(""), moves(recut)),
+  )
 
-  text + moves(recut)
+  top + work + moved
 }

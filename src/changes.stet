@@ -1,6 +1,7 @@
 // Finds what a recut changes, by comparing the lines of two edits' reports a frame at a time.
+import parallel
 import ./comparison { Comparison }
-import ./episode { Department, Label, Piece, Work }
+import ./episode { Label, Piece, Work }
 import ./findings { Finding, Kind }
 import ./frames { FrameSet, Span }
 import ./plan { Account, HandleCount }
@@ -93,20 +94,34 @@ fn with_standing(lines: [Finding], now: Comparison) -> List<Finding> {
   found
 }
 
+fn owed_by_shot(lines: [Finding]) -> Map<Text, FrameSet> {
+  var owed = Map<Text, FrameSet>()
+  for line in lines {
+    if measure_of(line.kind) is :owed {
+      owed.get_or_insert(line.account.shot, FrameSet.of([])).add(line.span)
+    }
+  }
+
+  owed
+}
+
 pub type Changes {
   pub readonly before: Comparison,
   pub readonly now: Comparison,
   pub readonly more: List<Finding>,   // what only the latest edit's lines say, in their order
   pub readonly fewer: List<Finding>,  // what only the previous edit's lines say, in their order
-  gained: Map<Topic, FrameSet>,       // the frames of `more`
+  newly_owed: Map<Text, FrameSet>,    // the frames of each shot that any department newly owes
 }
 
 // `previous` has already been through its links.
 pub fn Changes.new(take previous: List<Piece>, take now: Comparison) -> Changes {
   before = now.with_cut(previous)
-  more = unmatched(now.lines, before.lines)
-  fewer = with_standing(unmatched(before.lines, now.lines), now)
-  Changes { before, now, more, fewer, gained: frames_by_topic(more) }
+  (more, fewer) = parallel.both_complete(
+    () => unmatched(now.lines, before.lines),
+    () => with_standing(unmatched(before.lines, now.lines), now),
+  )
+
+  Changes { before, now, more, fewer, newly_owed: owed_by_shot(more) }
 }
 
 // Returns the tracker's names for the shots that the first edit has a piece of, and the second
@@ -133,8 +148,5 @@ pub fn Changes.added_pieces(self) -> List<Piece> {
 // A piece of the latest edit that has moved is said to have merely moved unless this is true.
 pub fn Changes.has_newly_owed(self, piece: Piece) -> Bool {
   needed = piece.span.widened(@now.handles.owed_count())
-  Department.all.any(department => {
-    topic = Topic { measure: :owed, account: Account { shot: piece.shot, department }, label: none }
-    @gained.get(topic) is some(frames) and frames.overlaps(needed)
-  })
+  @newly_owed.get(piece.shot) is some(frames) and frames.overlaps(needed)
 }

@@ -291,11 +291,11 @@ fn from_balance(account: Account, balance: Balance, is_canceled: Bool) -> List<F
   new_work + scheduled + stopped + wasted
 }
 
-pub fn handout_rank(department: Department, artist: Str) -> (Int, Bool, Text, Text) {
+pub fn handout_rank(department: Department, artist: Str) -> (Int, Bool, Text, Str) {
   (Int(department), artist.is_empty(), text_search.fold(artist), artist)
 }
 
-pub fn in_handout_order(take found: List<Finding>) -> List<Finding> {
+fn in_handout_order(take found: List<Finding>) -> List<Finding> {
   claim is_permutation(result, old found)
 
   found.sorted_by(each => handout_rank(each.account.department, each.artist))

@@ -38,6 +38,19 @@ awk 'BEGIN {
 expect_line '20000 1 new20000 21-110 (the start) has new work too'
 [ "$(grep -c 'has new work too' report)" = 1 ]
 
+# The changes since an edit that had each of those shots whole, and in order.
+awk 'BEGIN {
+  print "shot,first,last"
+  for (i = 1; i <= 20000; i++) print "old" i ",1001,1100"
+}' > previous.csv
+"$PROGRAM" edit.csv tracker.csv --links links.csv --previous previous.csv --changes > report
+expect_line 'layout owed 0 200000 0 200000'
+expect_line 'layout wasted 0 240000 0 240000'
+expect_line 'animation owed 2000000 200000 400000 1800000'
+expect_line 'animation to stop 0 240000 0 240000'
+expect_line 'color (unassigned) owed 200000 400000'
+[ "$(grep -c 'has newly owed frames' report)" = 19999 ]
+
 # One shot is cut into 50,000 pieces, and tracked a frame at a time, backward.
 awk 'BEGIN {
   print "shot,first,last" > "edit.csv"
@@ -51,14 +64,24 @@ awk 'BEGIN {
 "$PROGRAM" edit.csv tracker.csv > report
 expect_line 'layout 100000 0 50000 50000 0 0'
 
+# Before that, it was one piece.
+printf 'shot,first,last\na,4,200001\n' > previous.csv
+"$PROGRAM" edit.csv tracker.csv --previous previous.csv --changes > report
+expect_line 'layout owed 199998 0 99998 100000'
+
 # That shot is canceled, and each of its rows is there twice.
 printf 'shot,first,last\nb,1,10\n' > edit.csv
 { cat tracker.csv; tail -n +2 tracker.csv; } > doubled.csv
 "$PROGRAM" edit.csv doubled.csv > report
 expect_line 'layout 10 0 10 0 50000 0'
+"$PROGRAM" edit.csv doubled.csv --previous previous.csv --changes > report
+expect_line 'layout to stop 0 50000 0 50000'
 
 # The widest numbers that are accepted.
 printf 'shot,first,last\nb,-2147483648,2147483647\n' > edit.csv
 printf 'shot,source,offset\nb,a,2147483647\n' > links.csv
 "$PROGRAM" edit.csv tracker.csv --links links.csv --handles 2147483647 --owe-handles > report
 expect_line 'color 8589934590 0 8589934590 0 0 0'
+"$PROGRAM" edit.csv tracker.csv --links links.csv --handles 2147483647 --owe-handles \
+  --previous previous.csv --changes > report
+expect_line 'color owed 4295167292 4294767298 0 8589934590'
