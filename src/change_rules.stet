@@ -24,6 +24,22 @@ proof fn counts_by_topic(lines: [Finding], account: Account, label: Label, frame
     == times_stopped(lines, account, label, frame)
 }
 
+pub proof fn nothing_is_said_twice(report: Comparison, topic: Topic, frame: Int) {
+  claim times_said(report.lines, topic, frame) <= 1
+
+  counts_by_topic(
+    report.lines,
+    topic.account,
+    topic.label else Label { artist: "", name: "" },
+    frame,
+  )
+  comparison.is_finished_or_owed_once(report, topic.account, frame)
+  comparison.only_unused_frames_are_wasted(report, topic.account, frame)
+  if (topic.measure is :stop) == (topic.label is none) {
+    prove every line in report.lines { topic_of(line) != topic }
+  }
+}
+
 // A frame is on one line if it has changed, and otherwise on none.
 pub proof fn each_change_is_listed_once(
   recut: Changes,

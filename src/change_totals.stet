@@ -1,11 +1,25 @@
 // Adds up the frames for the tables at the top of the report of changes.
-import ./changes { Changes, Measure, measure_of }
+part proofs/change_totals
+
+import ./changes { Changes, Measure, Topic, measure_of, times_said, topic_of }
+import ./comparison { Comparison }
 import ./episode { Department }
 import ./findings { Finding }
+import ./frames { Span }
+import ./totals { Summary }
 
 pub data DepartmentChange { before: Int, more: Int, fewer: Int, now: Int }
 
+spec fn frames_on(lines: [Finding], department: Department, measure: Measure) -> Int {
+  lines.sum(line => {
+    is_counted = line.account.department == department and measure_of(line.kind) == measure
+    if is_counted { line.span.last - line.span.first + 1 } else { 0 }
+  })
+}
+
 fn total(lines: [Finding], department: Department, measure: Measure) -> Int {
+  claim result == frames_on(lines, department, measure)
+
   var count = 0
   for line in lines {
     if line.account.department == department and measure_of(line.kind) == measure {
@@ -21,12 +35,31 @@ pub fn DepartmentChange.of(
   department: Department,
   measure: Measure,
 ) -> DepartmentChange {
+  claim result.before == frames_on(recut.before.lines, department, measure)
+  claim result.more == frames_on(recut.more, department, measure)
+  claim result.fewer == frames_on(recut.fewer, department, measure)
+  claim result.now == frames_on(recut.now.lines, department, measure)
+  claim result.before + result.more - result.fewer == result.now by {
+    changes_add_up(recut, department, measure)
+  }
+
   DepartmentChange {
     before: total(recut.before.lines, department, measure),
     more: total(recut.more, department, measure),
     fewer: total(recut.fewer, department, measure),
     now: total(recut.now.lines, department, measure),
   }
+}
+
+// Before and Now are these sums, so each agrees with the usual report for its edit.
+pub proof fn usual_report_agrees(report: Comparison, department: Department) {
+  claim if Summary.of(report, department) returns usual {
+    frames_on(report.lines, department, :owed) == usual.listed.new_work + usual.listed.scheduled
+      and frames_on(report.lines, department, :stop) == usual.listed.stop
+      and frames_on(report.lines, department, :wasted) == usual.listed.wasted
+  }
+
+  kinds_add_up(report.lines, department)
 }
 
 pub data ArtistChange {

@@ -44,7 +44,7 @@ spec fn is_new(report: Comparison, department: Department, drawing: Drawing) -> 
     and not is_tracked(report.tracker, Account { shot: drawing.shot, department }, drawing.frame)
 }
 
-spec fn frames_on(lines: [Finding], kind: Kind) -> Int {
+pub spec fn frames_on(lines: [Finding], kind: Kind) -> Int {
   lines.sum(line => if line.kind == kind { line.span.last - line.span.first + 1 } else { 0 })
 }
 
