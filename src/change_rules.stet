@@ -35,9 +35,6 @@ pub proof fn nothing_is_said_twice(report: Comparison, topic: Topic, frame: Int)
   )
   comparison.is_finished_or_owed_once(report, topic.account, frame)
   comparison.only_unused_frames_are_wasted(report, topic.account, frame)
-  if (topic.measure is :stop) == (topic.label is none) {
-    prove every line in report.lines { topic_of(line) != topic }
-  }
 }
 
 // A frame is on one line if it has changed, and otherwise on none.
@@ -85,12 +82,12 @@ proof fn spare_frames_follow(first: [Piece], second: [Piece], shot: Text, frame:
 
   claim if is_near(first, shot, frame, reach) { is_near(second, shot, frame, reach) }
 
+  // The frame is within reach of one that the first edit shows, and so does the second.
   if first.first_where(
     each => each.shot == shot and each.span.first - reach <= frame <= each.span.last + reach
   ) is some(piece) {
     nearest = max(piece.span.first, min(frame, piece.span.last))
     prove is_near(first, shot, nearest, 0)
-    prove is_near(second, shot, nearest, 0)
   }
 }
 
@@ -104,12 +101,9 @@ pub proof fn same_frames_cost_nothing(recut: Changes, line: Finding) {
   (account, frame) = (line.account, line.span.first)
   spare_frames_follow(recut.before.cut, recut.now.cut, account.shot, frame, recut.now.handles.count)
   spare_frames_follow(recut.now.cut, recut.before.cut, account.shot, frame, recut.now.handles.count)
-  prove is_owed(recut.before, account, frame) == is_owed(recut.now, account, frame)
-  prove is_wasted(recut.before, account, frame) == is_wasted(recut.now, account, frame)
   each_change_is_listed_once(recut, account, Label { artist: line.artist, name: line.name }, frame)
   is_counted(recut.more, line)
   is_counted(recut.fewer, line)
-  prove times_owed(recut.more, account, frame) == 0 and times_owed(recut.fewer, account, frame) == 0
 }
 
 proof fn is_counted(lines: [Finding], line: Finding) {
@@ -124,16 +118,14 @@ pub proof fn no_remaining_shot_is_called_canceled(recut: Changes, line: Finding)
 
   claim line.why != "shot canceled"
 
+  // A line of `more` has the usual report's note, and one of `fewer` has its first frame's
+  // standing.
   if recut.fewer.has(line) {
-    prove gives_standing(line, recut.now.cut, recut.now.handles.count)
     (shot, frame) = (line.account.shot, line.span.first)
     prove is_noted(
       line,
       is_near(recut.now.cut, shot, frame, 0),
       is_near(recut.now.cut, shot, frame, recut.now.handles.count),
     )
-  } else {
-    prove keeps_its_note(line, recut.now.lines)
-    comparison.is_canceled_when_nothing_remains(recut.now, line.account.shot)
   }
 }

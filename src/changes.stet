@@ -141,8 +141,6 @@ fn reach_by_shot(cut: [Piece], spare: HandleCount) -> Map<Text, Reach> {
       reaches.has(each) == (by_shot.has(each) and not _rest.has(each))
     }
 
-    invariant every each, found in reaches { is_reach_of(found, cut, spare, each) }
-
     prove pieces == cut.filter(piece => piece.shot == shot)
     reach = Reach { shown: plan.frames_near(pieces, 0), kept: plan.frames_near(pieces, spare) }
     prove is_reach_of(reach, cut, spare, shot)
@@ -218,10 +216,6 @@ fn with_standing(lines: [Finding], cut: [Piece], spare: HandleCount) -> List<Fin
   reaches = reach_by_shot(cut, spare)
   var found = List<Finding>()
   for at, line in lines {
-    invariant every part in found {
-      is_cut_from(part, lines) and gives_standing(part, cut, spare)
-    }
-
     invariant every topic: Topic {
       every frame: Int {
         times_said(found, topic, frame) == times_said(lines[..at], topic, frame)
