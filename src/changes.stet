@@ -6,7 +6,8 @@ import ./comparison { Comparison }
 import ./episode { Department, Label, Piece, Work }
 import ./findings { Finding, Kind, times_found, times_stopped }
 import ./frames { FrameSet, Span }
-import ./plan { Account, HandleCount, is_finished, is_near, is_needed }
+import ./pairing { Pairing }
+import ./plan { Account, HandleCount, Handles, is_finished, is_near, is_needed }
 
 pub table Measure | text: Str | title: Str {
   owed            | "owed"    | "OWED"
@@ -275,11 +276,24 @@ pub type Changes {
   claim every part in @fewer { gives_standing(part, @now.cut, @now.handles.count) }
   claim are_owed_in(@newly_owed, @more)
 
-// `previous` has already been through its links.
-pub fn Changes.new(take previous: List<Piece>, take now: Comparison) -> Changes {
-  claim result.before.cut == old previous and result.now == old now
+// `previous` has already been through its links. The rest are as for a Comparison.
+pub fn Changes.new(
+  previous: [Piece],
+  pieces: [Piece],
+  rows: [Work],
+  pairing: Pairing,
+  handles: Handles,
+) -> Changes {
+  claim result.before.cut == previous and result.now.handles == handles
+  claim result.now.cut.size == pieces.size
+  claim every at, piece in pieces { pairing.is_placed_in_edit(piece, result.now.cut[at]) }
+  claim comparison.are_placed(rows, result.now.tracker, pairing)
 
-  before = now.with_cut(previous)
+  (before, now) = parallel.both_complete(
+    () => Comparison.of_placed(previous, rows, pairing, handles),
+    () => Comparison(pieces, rows, pairing, handles),
+  )
+
   (more, fewer) = parallel.both_complete(
     () => unmatched(now.lines, before.lines),
     () => with_standing(unmatched(before.lines, now.lines), now.cut, now.handles.count),

@@ -31,6 +31,13 @@ spec fn names_agree(tracker: [Work]) -> Bool {
   }
 }
 
+pub spec fn are_placed(rows: [Work], tracker: [Work], pairing: Pairing) -> Bool {
+  tracker.size == rows.size and every at, row in rows {
+    pairing.is_placed_elsewhere(row.piece, tracker[at].piece)
+      and Work { ..tracker[at], piece: row.piece } == row
+  }
+}
+
 // `pieces` and `rows` are as their files give them.
 pub fn Comparison.new(
   pieces: [Piece],
@@ -46,21 +53,23 @@ pub fn Comparison.new(
       and Work { ..result.tracker[at], piece: row.piece } == row
   }
 
+  Comparison.of_placed(pieces.map(piece => pairing.place_in_edit(piece)), rows, pairing, handles)
+}
+
+// `cut` has already been through its links, and `rows` are as their file gives them.
+pub fn Comparison.of_placed(
+  take cut: List<Piece>,
+  rows: [Work],
+  pairing: Pairing,
+  handles: Handles,
+) -> Comparison {
+  claim result.cut == old cut and result.handles == handles
+  claim are_placed(rows, result.tracker, pairing)
+
   tracker = rows.map(row => Work { ..row, piece: pairing.place_elsewhere(row.piece) })
-  cut = pieces.map(piece => pairing.place_in_edit(piece))
   squared = Plan(cut, tracker, handles)
   lines = findings.list(squared)
   Comparison { cut, tracker, handles, plan: squared, lines }
-}
-
-// Squares another edit with the same tracker and spare frames. It has already been through its
-// links.
-pub fn Comparison.with_cut(self, take cut: List<Piece>) -> Comparison {
-  claim result.cut == old cut and result.tracker == @tracker and result.handles == @handles
-
-  squared = Plan(cut, @tracker, @handles)
-  lines = findings.list(squared)
-  Comparison { cut, tracker: @tracker, handles: @handles, plan: squared, lines }
 }
 
 // Returns the tracker's names for the canceled shots, since that's where they have to be struck

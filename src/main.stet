@@ -67,16 +67,22 @@ fn compare(options: Options) -> Text {
   rows = load(options.tracker, bytes => input.parse_tracker(bytes, edit shots))
   pieces = load(options.cut, bytes => input.parse_edit(bytes, edit shots))
   pairing = load_links(options.links, rows, edit shots)
+  previous = options.previous.map(
+    file => load_previous(file, options.previous_links, rows, pairing, edit shots)
+  )
 
   handles = Handles { count: options.handles, are_owed: options.owe_handles }
+  if options.changes {
+    earlier = previous else panic("the options require --previous")
+    return change_report.of(Changes(earlier, pieces, rows, pairing, handles))
+  }
+
   compared = Comparison(pieces, rows, pairing, handles)
-  (earlier, source) = if options.previous is some(file) {
-    (load_previous(file, options.previous_links, rows, pairing, edit shots), "THE PREVIOUS EDIT")
+  (earlier, source) = if previous is some(cut) {
+    (cut, "THE PREVIOUS EDIT")
   } else {
     (order.of_tracker(compared.tracker), "THE TRACKER'S ORDER")
   }
-
-  if options.changes { return change_report.of(Changes(earlier, compared)) }
 
   report.of_work(compared)
     + report.of_moves(compared, earlier, source)
