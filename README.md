@@ -17,12 +17,42 @@ That prints [example/report.txt](example/report.txt). To ship it, `stet release 
 | `--previous-links FILE` | The links as they stood for the previous edit. It needs `--previous`, and may be the same file as `--links`. |
 | `--handles N` | The spare frames at each end of a piece, 8 by default. They're never wasted. |
 | `--owe-handles` | Counts missing spare frames as owed too. |
+| `--changes` | Prints only what this recut changes, in place of the usual report. It needs `--previous`. |
 
 The tracker's order is only a guess at the old one. It lists false moves if the tracker isn't in
 running order, or if a shot is split around another. `--previous` is the cure.
 
 It exits with 0 after a report, 1 for a file that it can't read or understand (it gives the line),
 2 for a wrong command line, and 3 if the report couldn't be written.
+
+## What a recut changes
+    tmp/main example/edit.csv example/tracker.csv --links example/links.csv \
+      --previous example/previous.csv --changes
+
+That prints [example/changes.txt](example/changes.txt), which leaves out the backlog and the earlier
+recuts. Here is part of it:
+
+    CHANGES BY DEPARTMENT
+      Department  Frames   Before  More  Fewer  Now
+      ...
+      color       owed        264    20     68  216
+      color       to stop      40    12      0   52
+      color       wasted        0     0      0    0
+
+    NO LONGER OWED
+      Department  Artist        Shot   Frames     Count  Note
+      animation   Élodie        sh040  1009-1064     56  shot canceled
+      color       Chloé         sh020  1061-1068      8  spare
+      color       Chloé         sh020  1069-1072      4  not in the edit
+      color       (unassigned)  sh040  1009-1064     56  shot canceled
+
+**Before goes by today's tracker,** and today's spare-frame options. It's what the previous edit
+would cost now, so it won't match last week's report if work has been logged since. Now is the usual
+report's figure, and owed is new and scheduled work together.
+
+More is the sum of the NEWLY lines, and Fewer of the NO LONGER lines, whose notes say where the
+frames stand now. The report also has those sums by artist, the shots that the recut cancels, brings
+back or adds, and the moves.
 
 ## The files
 They're CSV, with commas, semicolons or tabs, in UTF-8 or Windows-1252. The first row has the
@@ -62,7 +92,7 @@ that a link marked `other` gives another source or offset.
 ## What's proved
 The proofs begin with the rows that were read from the files, and end with the report's lines and
 totals, before those are laid out as text. They're about runs that reach a report. Most are stated
-in [src/rules.stet](src/rules.stet).
+in [src/rules.stet](src/rules.stet) and [src/change_rules.stet](src/change_rules.stet).
 
 **Links**
 - If the links are accepted, each one's shot leads to the drawings that its source stands for in the
@@ -101,8 +131,25 @@ in [src/rules.stet](src/rules.stet).
   moves is only tested.
 - If both edits have the same links, a piece is given the same drawings in the previous edit as in
   the latest.
-- The check behind "merely moved" passes exactly when every department has a row for each frame
-  that the piece needs.
+- The check behind the usual report's "merely moved" passes exactly when every department has a row
+  for each frame that the piece needs.
+
+**Changes**
+- Both edits are squared with the same tracker and spare frames, by the rules above.
+- In each department, a frame that's owed in only one edit is on exactly one line: NEWLY if that's
+  the latest, and otherwise NO LONGER. No other frame is. The same holds for wasted frames, and for
+  each artist's frames to stop under each name.
+- In the table by department, More and Fewer are the sums of those lines, and Before plus More minus
+  Fewer is Now. Before and Now are the usual report's totals for the two edits.
+- Each line is part of a line for its own edit, with the same artist, name and numbers. A NEWLY line
+  keeps its note, and a NO LONGER line's note is true of each of its frames.
+- If both edits show the same frames, nothing is newly or no longer owed or wasted. That the frames
+  to stop don't change either is only tested.
+- The names that are newly canceled, or no longer canceled, are exactly the tracker's names for the
+  shots that only the previous edit, or only the latest, has a piece of. No stopped, wasted or NO
+  LONGER line says "shot canceled" while a piece of that shot remains.
+- The check behind this report's "merely moved" passes exactly when no frame that the piece needs is
+  newly owed.
 
 ## What's only tested
 - The printed text. Generated files go through the whole command, and its lines of work, totals,
@@ -118,10 +165,15 @@ in [src/rules.stet](src/rules.stet).
 - On generated edits that each have their own links: the moves depend only on the drawings shown, an
   edit compared with itself has none, and the previous edit changes nothing else in the report. Also
   when a previous edit is refused for lack of its links.
+- The printed report of changes, on generated pairs of edits. A slow model compares their two usual
+  reports a frame at a time, and every section has to match it. That covers the order of the lines,
+  the edit's names in the notes, the table by artist and the added shots.
 - By examples: headings, French words, the command line, refusing an unclear link from a source's
   name, a tie between two artists, notes such as "extend the tail", the hints at missing links, the
   order of the lines to stop, and the list of pairs.
 - `test/large.sh` checks the totals and moves for 20,000 shots, and the totals for one shot in
-  50,000 pieces or 100,000 rows. With links or `--previous`, the time grows with the square of the
+  50,000 pieces or 100,000 rows, in both reports. With links or `--previous`, the time grows with the square of the
   number of pieces in one shot. With `--previous` the memory does too, if those pieces all show the
   same frames.
+- Speed is measured by hand. On four cores, `--changes` takes about a second for 20,000 shots that
+  have all changed, and about 1.3 seconds and 700 MB if each has six rows.

@@ -9,6 +9,8 @@ const example_edit: [u8] = embed "../example/edit.csv"
 const example_tracker: [u8] = embed "../example/tracker.csv"
 const example_links: [u8] = embed "../example/links.csv"
 const example_report: [u8] = embed "../example/report.txt"
+const example_previous: [u8] = embed "../example/previous.csv"
+const example_changes: [u8] = embed "../example/changes.txt"
 
 fn with_files(cut: Str, tracker: Str, scene: fn()) {
   scenarios.run(main, autostart: false, () => {
@@ -50,6 +52,9 @@ test "the example's report" with scenarios {
     write_file("links.csv", example_links)
     result = run_command("edit.csv tracker.csv --links links.csv")
     expect result == CommandResult { stdout: example_report.utf8_lossy() }
+    write_file("previous.csv", example_previous)
+    expect run_command("edit.csv tracker.csv --links links.csv --previous previous.csv --changes")
+      == CommandResult { stdout: example_changes.utf8_lossy() }
   })
 }
 
