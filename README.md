@@ -47,7 +47,7 @@ recuts. Here is part of it:
       color       (unassigned)  sh040  1009-1064     56  shot canceled
 
 **Before goes by today's tracker,** and today's spare-frame options. It's what the previous edit
-would cost now, so it won't match last week's report if work has been logged since. Now is the usual
+would cost now, so it may not match last week's report if work has been logged since. Now is the usual
 report's figure, and owed is new and scheduled work together.
 
 More is the sum of the NEWLY lines, and Fewer of the NO LONGER lines, whose notes say where the
@@ -163,8 +163,8 @@ in [src/rules.stet](src/rules.stet) and [src/change_rules.stet](src/change_rules
   moves the fewest frames. Shuffled shots and flashbacks are traced to their own old places. An edit
   moves nothing if it only trims, only renames, or only extends pieces and adds flashbacks.
 - On generated edits that each have their own links: the moves depend only on the drawings shown, an
-  edit compared with itself has none, and the previous edit changes nothing else in the report. Also
-  when a previous edit is refused for lack of its links.
+  edit compared with itself has none, and the previous edit changes nothing else in the usual
+  report. Also when a previous edit is refused for lack of its links.
 - The printed report of changes, on generated pairs of edits. A slow model compares their two usual
   reports a frame at a time, and every section has to match it. That covers the order of the lines,
   the edit's names in the notes, the table by artist and the added shots.
@@ -172,8 +172,8 @@ in [src/rules.stet](src/rules.stet) and [src/change_rules.stet](src/change_rules
   name, a tie between two artists, notes such as "extend the tail", the hints at missing links, the
   order of the lines to stop, and the list of pairs.
 - `test/large.sh` checks the totals and moves for 20,000 shots, and the totals for one shot in
-  50,000 pieces or 100,000 rows, in both reports. With links or `--previous`, the time grows with the square of the
-  number of pieces in one shot. With `--previous` the memory does too, if those pieces all show the
-  same frames.
+  50,000 pieces or 100,000 rows, in both reports. With links or `--previous`, the time grows with
+  the square of the number of pieces in one shot. With `--previous` the memory does too, if those
+  pieces all show the same frames.
 - Speed is measured by hand. On four cores, `--changes` takes about a second for 20,000 shots that
   have all changed, and about 1.3 seconds and 700 MB if each has six rows.
