@@ -1,5 +1,14 @@
 # Notes
 
+## Open questions
+- **Is a retake ever told to stop?** The owner says that it goes on, but rules 6 and 2 come first.
+  Its frames that are neither in the edit nor spare are stopped, as `not in the edit` or `shot
+  canceled`. If two retakes have a frame, the earlier row keeps it, and the later stops it as
+  `scheduled twice`, unless they have the same artist and shot name.
+- **Are frames wasted if they were sent back and then cut?** They're still listed under their
+  finished row in FINISHED, BUT WASTED, since the rule for waste stays as it was. That doesn't add
+  to Finished. A retake with no finished row wastes nothing.
+
 ## Rules that must always hold
 1. Every frame in the edit is either finished or owed for each department, and never both.
 2. A frame is owed only once in a department, however often the edit reuses it.
@@ -18,6 +27,8 @@
 13. Each changed frame is listed once (to stop, once for each artist and name), and no unchanged
     frame is.
 14. A recut that only moves, renames, splits or repeats the same frames has no More and no Fewer.
+15. No frame that awaits a retake counts as Finished in that department, and nobody there is told
+    that it's "already finished".
 
 ## Other rules
 - The edit and the tracker are CSV, with English or French headings. An EDL or timecodes have to be
@@ -29,8 +40,7 @@
   name. A new shot that takes a tracked name with no link is taken for the tracked one.
 - New work goes to the artist whose frames in that shot and department are nearest, whatever the
   row's status, and even if it's told to stop.
-- Unfinished work on finished frames is work done twice, and is listed to stop. For a retake, change
-  the status of the finished row.
+- Unfinished work on finished frames is work done twice, and is listed to stop.
 - Without `--previous`, the old order is the one in which the tracker first lists its shots. Linked
   names count as one shot there.
 - Names of shots and artists match whatever their case, but accents count. Invisible characters are
@@ -48,12 +58,12 @@
 - A canceled shot is listed under each name that the tracker has for it. If the latest edit has a
   piece under that name, the line reads `s030 (in the tracker; the edit's s030 is another shot)`.
 - A shot whose drawings are reused isn't canceled, even if its own name has left the edit.
-- Where unfinished rows overlap, an ongoing one keeps the frames before a planned one, and then the
-  earlier row. The others are told to stop, unless they have its artist and shot name. A wasted
-  frame is counted for the first row that has it.
-- Among rows with the same department, artist and shot name, a frame to stop goes to an ongoing row
-  before a planned one, and then to the earlier row. Unassigned rows count as one artist's. Lines of
-  different rows aren't joined. There's no list of duplicate rows.
+- Where unfinished rows overlap, a retake keeps the frames before an ongoing row, and that before a
+  planned one, and then the earlier row. The others are told to stop, unless they have its artist
+  and shot name. A wasted frame is counted for the first finished row that has it.
+- Among rows with the same department, artist and shot name, a frame to stop goes to the first in
+  that same order. Unassigned rows count as one artist's. Lines of different rows aren't joined.
+  There's no list of duplicate rows.
 - Unfinished work on spare frames is left to go on, and isn't listed unless they're owed or another
   row has them.
 - New work halfway between two artists goes to the one before it. It's unassigned if the department
