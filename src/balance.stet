@@ -13,10 +13,10 @@ pub type Job { pub readonly work: Work, pub readonly frames: FrameSet }
 
 pub type Balance {
   pub readonly rows: List<Work>,
-  pub readonly finished: FrameSet,    // needed, and finished
+  pub readonly finished: FrameSet,    // needed, finished and not sent back
   pub readonly scheduled: List<Job>,  // owed, and in an unfinished row
   pub readonly new_work: FrameSet,    // owed, and in no row
-  pub readonly wasted: List<Job>,     // finished, and not kept
+  pub readonly wasted: List<Job>,     // in a finished row, and not kept
   pub readonly dropped: List<Job>,    // unfinished, and not kept
   pub readonly redone: List<Job>,     // unfinished and kept, but another row has finished them
   pub readonly doubled: List<Job>,    // unfinished and kept, but another row goes on with them
@@ -118,10 +118,20 @@ pub spec fn is_tracked(rows: [Work], frame: Int) -> Bool {
   any row in rows { row.piece.span.first <= frame <= row.piece.span.last }
 }
 
-pub spec fn is_finished(rows: [Work], frame: Int) -> Bool {
+spec fn was_finished(rows: [Work], frame: Int) -> Bool {
   any row in rows {
     row.status is :finished and row.piece.span.first <= frame <= row.piece.span.last
   }
+}
+
+spec fn awaits_retake(rows: [Work], frame: Int) -> Bool {
+  any row in rows {
+    row.status is :retake and row.piece.span.first <= frame <= row.piece.span.last
+  }
+}
+
+pub spec fn is_finished(rows: [Work], frame: Int) -> Bool {
+  was_finished(rows, frame) and not awaits_retake(rows, frame)
 }
 
 fn frames_of(rows: [Work]) -> FrameSet {
@@ -316,7 +326,7 @@ pub fn square(demand: Demand, rows: [Work]) -> Balance {
 
   claim every frame: Int {
     times_listed(result.wasted, frame)
-      == if is_finished(rows, frame) and not demand.kept.has(frame) { 1 } else { 0 }
+      == if was_finished(rows, frame) and not demand.kept.has(frame) { 1 } else { 0 }
   }
 
   // Each unfinished row's artist is told to drop its frames that aren't kept, and no others.
@@ -331,12 +341,15 @@ pub fn square(demand: Demand, rows: [Work]) -> Balance {
   }
 
   finished = rows.filter(row => row.status is :finished)
-  done = frames_of(finished)
+  retakes = rows.filter(row => row.status is :retake)
+  drawn = frames_of(finished)
+  done = drawn.without(frames_of(retakes))
   tracked = frames_of(rows)
 
-  // Where rows overlap, work that has begun goes on rather than work that's only planned.
-  unfinished =
-    rows.filter(row => row.status is :ongoing) + rows.filter(row => row.status is :planned)
+  // Where rows overlap, a retake goes on first, then work that has begun, then planned work.
+  unfinished = retakes
+    + rows.filter(row => row.status is :ongoing)
+    + rows.filter(row => row.status is :planned)
   prove every row in unfinished { rows.has(row) and row.status is not :finished }
   prove every row in rows { row.status is :finished or unfinished.has(row) }
   prove every frame: Int { done.has(frame) == is_finished(rows, frame) }
@@ -358,7 +371,7 @@ pub fn square(demand: Demand, rows: [Work]) -> Balance {
     finished: demand.needed.within(done),
     scheduled,
     new_work: demand.needed.without(tracked),
-    wasted: share_out(done.without(demand.kept), finished),
+    wasted: share_out(drawn.without(demand.kept), finished),
     dropped: share_by_label(tracked.without(demand.kept), unfinished),
     redone: share_by_label(demand.kept.within(done), unfinished),
     doubled,

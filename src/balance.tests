@@ -40,6 +40,16 @@ test "unfinished work stops where it's cut, finished already, or in another row"
   expect described(balance.scheduled) == ["Bo 21-40", "Cy 41-50"]
 }
 
+test "a retake takes its frames from finished and ongoing rows, wherever it's listed" {
+  var rows: List<Work> = [row("Ana", :finished, 10, 40), row("Bo", :ongoing, 26, 50)]
+  rows.insert(each(0..=2), row("Cy", :retake, 21, 30))
+  balance = square(shown, rows)
+  expect balance.finished == set(10, 40).without(set(21, 30))
+  expect described(balance.scheduled) == ["Cy 21-30", "Bo 41-50"]
+  expect described(balance.doubled) == ["Bo 26-30"]
+  expect described(balance.redone) == ["Bo 31-40"]
+}
+
 type Small = Int where 0 <= it <= 9
 data Drawn { is_assigned: Bool, is_renamed: Bool, status: Status, first: Small, extra: Small }
 
@@ -48,7 +58,7 @@ fn Drawn.work(self) -> Work {
   Work { ..work, piece: Piece { ..work.piece, name: if @is_renamed { "b" } else { "a" } } }
 }
 
-test "a frame to stop goes to the first of the rows that look alike, ongoing ones first" (
+test "a frame to stop goes to the first of the rows that look alike, by their status" (
   drawn: [Drawn; 6],
 ) {
   rows = drawn.map(each => each.work())
@@ -57,9 +67,10 @@ test "a frame to stop goes to the first of the rows that look alike, ongoing one
     holding = rows.filter(each => each.piece.span.has(frame))
     open = holding
       .filter(each => each.status is not :finished)
-      .sorted_by(each => each.status is :planned)
+      .sorted_by(each => (each.status is not :retake, each.status is :planned))
     firsts = open.group_by(each => (each.artist, each.piece.name)).map((_, alike) => alike[0])
-    one_goes_on = frame >= 8 and open.size > 0 and open.size == holding.size
+    is_sent_back = holding.any(each => each.status is :retake)
+    one_goes_on = frame >= 8 and open.size > 0 and (is_sent_back or open.size == holding.size)
     told = (balance.dropped + balance.redone + balance.doubled).filter(
       job => job.frames.spans.any(span => span.has(frame))
     )

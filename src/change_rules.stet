@@ -7,7 +7,7 @@ spec fn is_owed(report: Comparison, account: Account, frame: Int) -> Bool {
 }
 
 spec fn is_wasted(report: Comparison, account: Account, frame: Int) -> Bool {
-  is_finished(report.tracker, account, frame)
+  was_finished(report.tracker, account, frame)
     and not is_near(report.cut, account.shot, frame, report.handles.count)
 }
 

@@ -7,7 +7,7 @@ import ./episode { Department, Label, Piece, Work }
 import ./findings { Finding, Kind, times_found, times_stopped }
 import ./frames { FrameSet, Span }
 import ./pairing { Pairing }
-import ./plan { Account, HandleCount, Handles, is_finished, is_near, is_needed }
+import ./plan { Account, HandleCount, Handles, is_finished, is_near, is_needed, was_finished }
 
 pub table Measure | text: Str | title: Str {
   owed            | "owed"    | "OWED"

@@ -6,7 +6,9 @@ import ./balance { is_open, look_alike }
 import ./episode { Department, Label, Piece, Work }
 import ./findings { Finding, is_line_of, is_under, stops, times_found }
 import ./pairing { Link, Pairing }
-import ./plan { Account, Handles, Plan, belongs_to, is_finished, is_near, is_needed, is_tracked }
+import ./plan {
+  Account, Handles, Plan, belongs_to, is_finished, is_near, is_needed, is_tracked, was_finished,
+}
 
 // What follows from these claims is in rules.stet.
 pub type Comparison {

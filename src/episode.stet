@@ -2,7 +2,7 @@
 import ./frames { Span }
 
 pub type Department = layout | animation | color
-pub type Status = finished | ongoing | planned
+pub type Status = finished | ongoing | planned | retake
 
 // Some frames of one shot. An edit is a list of these, in running order.
 pub data Piece {

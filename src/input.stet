@@ -24,9 +24,10 @@ table department_named(word: Str) -> Department? {
 
 table status_named(word: Str) -> Status? {
   "finished" or "done" or "termine" or "fini" or "valide" => :finished
-  "ongoing" or "wip" or "en cours" => :ongoing
-  "planned" or "todo" or "a faire" => :planned
-  else                             => none
+  "ongoing" or "wip" or "en cours"     => :ongoing
+  "planned" or "todo" or "a faire"     => :planned
+  "retake" or "reprise" or "a refaire" => :retake
+  else                                 => none
 }
 
 table elsewhere_named(word: Str) -> Elsewhere? {
@@ -86,8 +87,9 @@ pub fn parse_tracker(bytes: [u8], edit shots: Spellings) -> List<Work> {
   sheet.parse(bytes, [:shot, :department, :artist, :first, :last, :status]).map(row => {
     department = department_named(text_search.fold(row.name(:department)))
       else fail row.problem("department isn't layout, animation or color: {row.text(:department)}")
-    status = status_named(text_search.fold(row.name(:status)))
-      else fail row.problem("status isn't finished, ongoing or planned: {row.text(:status)}")
+    status = status_named(text_search.fold(row.name(:status))) else fail row.problem(
+      "status isn't finished, ongoing, planned or retake: {row.text(:status)}"
+    )
     Work {
       piece: piece_in(row, edit shots),
       department,

@@ -16,6 +16,11 @@ test "French words are understood, and names are matched whatever their case" {
   expect rows[0].piece.span == Span { first: 1, last: 9 }
 }
 
+test "a retake is read in English or French, whatever its case, accents or spaces" {
+  word = each("retake", "Retake", "reprise", "REPRISE", "à refaire", "A refaire", " À\u{a0}refaire")
+  expect tracker_with("a,color,Zoé,1,9,{word}")[0].status is :retake
+}
+
 table Gap    | written: Str {
   space      | " "
   no_break   | "\u{a0}"
@@ -59,7 +64,7 @@ test "a tracker row that can't be understood is refused" {
   expect problem_in("a,sound,Zoé,1,9,done")
     == "2: department isn't layout, animation or color: sound"
   expect problem_in("a,color,Zoé,1,9,maybe")
-    == "2: status isn't finished, ongoing or planned: maybe"
+    == "2: status isn't finished, ongoing, planned or retake: maybe"
   expect problem_in("a,color,Zoé,1,9,") == "2: status is blank"
   expect problem_in(",color,Zoé,1,9,done") == "2: shot is blank"
   expect problem_in("a,color,Zoé,9,8,done") == "2: the first frame, 9, is after the last, 8"
@@ -108,7 +113,7 @@ const bad_cells: List<(Int, Text)> = [
   (4, "12f"),
   (4, "2147483648"),
   (5, ""),
-  (5, "retake"),
+  (5, "retaken"),
 ]
 
 test "every row is read, or else the run stops at its line" (

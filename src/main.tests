@@ -123,6 +123,41 @@ test "a frame is stopped once for any reason, even in unassigned rows" with scen
   })
 }
 
+test "a retake stops where the edit has dropped it, and finished frames there are wasted"
+    with scenarios {
+  tracker =
+    "a,color,Ana,1,35,done\na,color,Bo,11,40,retake\nb,color,Ana,1,9,done\nb,color,Bo,1,5,retake"
+  with_files("a,1,20", tracker, () => {
+    expect rows_under("OWED") == ["color Bo a 11-20 10 retake"]
+    expect rows_under("NO LONGER")
+      == ["color Bo a 29-40 12 not in the edit", "color Bo b 1-5 5 shot canceled"]
+    expect rows_under("FINISHED")
+      == ["color Ana a 29-35 7 not in the edit", "color Ana b 1-9 9 shot canceled"]
+  })
+}
+
+test "a frame in several retakes stays with the first" with scenarios {
+  tracker =
+    "a,color,Ana,1,20,done\na,color,Cy,1,10,retake\na,color,Bo,6,15,retake\na,color,Cy,1,5,retake"
+  with_files("a,1,20", tracker, () => {
+    expect rows_under("OWED") == ["color Bo a 11-15 5 retake", "color Cy a 1-10 10 retake"]
+    expect rows_under("NO LONGER") == ["color Bo a 6-10 5 scheduled twice"]
+    expect rows_under("FRAMES BY DEPARTMENT")[2] == "color 20 5 0 15 5 0"
+  })
+}
+
+test "a retake keeps its spare frames from another row, even if they aren't owed" with scenarios {
+  with_files(
+    "a,1,20",
+    "a,color,Ana,1,28,done\na,color,Bo,21,28,wip\na,color,Cy,21,24,retake",
+    () => {
+      expect rows_under("OWED").is_empty()
+      expect rows_under("NO LONGER")
+        == ["color Bo a 25-28 4 already finished", "color Bo a 21-24 4 scheduled twice"]
+    },
+  )
+}
+
 test "bad input is refused, and no report is printed" with scenarios {
   with_files("a,1,20\na,9,2", "", () => {
     expect run_command("edit.csv tracker.csv")

@@ -213,8 +213,11 @@ fn first_of_each_artist_and_name(rows: [(Row, Int)]) -> List<(Row, Int)> {
 fn Episode.entries_for(self, department: Department, drawing: Drawing) -> List<Entry> {
   rows = @rows_with(department, drawing)
   done = rows.filter(held => held.0.status is :finished)
+  retakes = rows.filter(held => held.0.status is :retake)
   open = first_of_each_artist_and_name(
-    rows.filter(held => held.0.status is :ongoing) + rows.filter(held => held.0.status is :planned)
+    retakes
+      + rows.filter(held => held.0.status is :ongoing)
+      + rows.filter(held => held.0.status is :planned)
   )
   if not @shows(drawing, @spare) {
     if rows.is_empty() { return [] }
@@ -223,9 +226,10 @@ fn Episode.entries_for(self, department: Department, drawing: Drawing) -> List<E
       + open.map(held => under_row(:stop, held, note))
   }
 
+  is_done = done.size > 0 and retakes.is_empty()
   var entries = List<Entry>()
   for held in open {
-    if done.size > 0 {
+    if is_done {
       entries.push(under_row(:stop, held, "already finished"))
     } else if held.0.who() != open[0].0.who() or held.0.clip.name != open[0].0.clip.name {
       entries.push(under_row(:stop, held, "scheduled twice"))
@@ -233,11 +237,11 @@ fn Episode.entries_for(self, department: Department, drawing: Drawing) -> List<E
   }
 
   if not @shows(drawing, @owed_spare()) { return entries }
-  if done.is_empty() and open.first() is some(held) {
+  if not is_done and open.first() is some(held) {
     return entries + [under_row(:scheduled, held, held.0.status.name)]
   }
 
-  fate = if done.is_empty() { Fate.new_work } else { Fate.finished }
+  fate = if is_done { Fate.finished } else { Fate.new_work }
   entries
     + [Entry { fate, department: department.name, name: drawing.shot.name, frame: drawing.frame }]
 }

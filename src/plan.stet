@@ -45,8 +45,17 @@ spec fn is_about(row: Work, account: Account, frame: Int) -> Bool {
   belongs_to(row, account) and row.piece.span.first <= frame <= row.piece.span.last
 }
 
-pub spec fn is_finished(tracker: [Work], account: Account, frame: Int) -> Bool {
+// Whether a finished row has the frame, even if it has been sent back since.
+pub spec fn was_finished(tracker: [Work], account: Account, frame: Int) -> Bool {
   any row in tracker { row.status is :finished and is_about(row, account, frame) }
+}
+
+pub spec fn awaits_retake(tracker: [Work], account: Account, frame: Int) -> Bool {
+  any row in tracker { row.status is :retake and is_about(row, account, frame) }
+}
+
+pub spec fn is_finished(tracker: [Work], account: Account, frame: Int) -> Bool {
+  was_finished(tracker, account, frame) and not awaits_retake(tracker, account, frame)
 }
 
 pub spec fn is_tracked(tracker: [Work], account: Account, frame: Int) -> Bool {
@@ -65,10 +74,11 @@ pub spec fn is_squared(
   needed = is_needed(cut, handles, account.shot, frame)
   kept = is_near(cut, account.shot, frame, handles.count)
   finished = is_finished(tracker, account, frame)
+  wasted = was_finished(tracker, account, frame) and not kept
   found.finished.has(frame) == (needed and finished)
     and found.times_owed(frame) == (if needed and not finished { 1 } else { 0 })
     and found.new_work.has(frame) == (needed and not is_tracked(tracker, account, frame))
-    and times_listed(found.wasted, frame) == (if finished and not kept { 1 } else { 0 })
+    and times_listed(found.wasted, frame) == (if wasted { 1 } else { 0 })
     and (every row in tracker {
       if row.status is not :finished and is_about(row, account, frame) and not kept {
         lists(found.dropped, row, frame)

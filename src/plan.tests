@@ -48,19 +48,21 @@ test "the plan agrees with looking at each frame" (
 
       for frame in -4..=24 {
         var done = List<Text>(), begun = List<Text>(), waiting = List<Text>()
+        var retakes = List<Text>()
         for at, row in rows {
           if row.1 != department or not row.0.reaches(shot, frame, 0) { continue }
           match row.2 {
             :finished => done.push("{at}")
             :ongoing => begun.push("{at}")
             :planned => waiting.push("{at}")
+            :retake => retakes.push("{at}")
           }
         }
 
-        open = begun + waiting
+        open = retakes + begun + waiting
         kept = cut.any(each => each.reaches(shot, frame, spare))
         needed = if are_owed { kept } else { cut.any(each => each.reaches(shot, frame, 0)) }
-        is_done = done.size > 0
+        is_done = done.size > 0 and retakes.is_empty()
         expect holds(found.finished, frame) == (needed and is_done)
         expect holds(found.new_work, frame) == (needed and not is_done and open.is_empty())
         expect rows_with(found.scheduled, frame) == open.first_items(Int(needed and not is_done))

@@ -23,7 +23,7 @@ pub proof fn is_finished_or_owed_once(report: Comparison, account: Account, fram
 
 pub proof fn only_unused_frames_are_wasted(report: Comparison, account: Account, frame: Int) {
   claim times_found(report.lines, :wasted, account, frame)
-    == Int(is_finished(report.tracker, account, frame) and not report.keeps(account.shot, frame))
+    == Int(was_finished(report.tracker, account, frame) and not report.keeps(account.shot, frame))
 }
 
 // Whether the frame is in the edit, or a spare frame beside it.
