@@ -4,6 +4,7 @@ import ./change_cases
 import ./change_model { Line, Recut, measures }
 import ./episode { Department }
 import ./model { Entry, Episode, Fate, Name, Previous }
+import ./retake_cases
 
 const example_edit: [u8] = embed "../example/edit.csv"
 const example_tracker: [u8] = embed "../example/tracker.csv"
@@ -167,6 +168,13 @@ test "bad input is refused, and no report is printed" with scenarios {
     expect run_command("edit.csv x") == refusal("x: no such file or folder")
     expect run_command("edit.csv").exit_code == 2
     expect run_command("edit.csv tracker.csv --handles -1").exit_code == 2
+  })
+}
+
+test "the refusal of an unknown status mentions retakes" with scenarios {
+  with_files("s010,1,10", "s010,layout,Ana,1,10,Retake\ns010,animation,Benoît,1,10,maybe", () => {
+    expect run_command("edit.csv tracker.csv")
+      == refusal("tracker.csv:3: status isn't finished, ongoing, planned or retake: maybe")
   })
 }
 
@@ -490,6 +498,18 @@ test "nobody is told both to go on with a frame and to stop it" (drawn: Episode)
   })
 }
 
+test "a retake has the new work, waste, canceled shots and moves of an ongoing row" (drawn: Episode)
+    with scenarios {
+  scenarios.run(main, autostart: false, () => {
+    printed = report_for(drawn)
+    write_file("tracker.csv", drawn.tracker_file().replace("retake", "ongoing"))
+    ongoing = run_command("edit.csv tracker.csv --links links.csv {drawn.options()}").stdout
+    for title in ["NEW", "FINISHED", "CANCELED", "MOVED"] {
+      expect cells_under(printed, title) == cells_under(ongoing, title)
+    }
+  })
+}
+
 test "no name in the edit stands alone in the canceled shots" (drawn: Episode) with scenarios {
   scenarios.run(main, autostart: false, () => {
     lines = cells_under(report_for(drawn), "CANCELED").map(cells => cells.join(" "))
@@ -619,9 +639,10 @@ const changes_since = "--previous old.csv --changes"
 
 fn previous_edit(rows: Str) { write_file("old.csv", "shot,first,last\n{rows}") }
 
-test "the owner's reports of changes" with scenarios {
+test "the owner's reports of changes and of retakes" with scenarios {
+  cases = change_cases.cases + retake_cases.cases
   scenarios.run(main, autostart: false, () => {
-    given = change_cases.cases[each(0..change_cases.cases.size)]
+    given = cases[each(0..cases.size)]
     for (name, text) in given.files { write_file("./{name}", "{text}\n") }
     expect run_command(given.command) == CommandResult { stdout: "{given.report}\n" }
   })
