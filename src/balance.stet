@@ -44,6 +44,12 @@ pub type Balance {
     }
   }
   claim lists_losers(@doubled, @rows, @scheduled)
+  // A frame that's been sent back only goes on under a retake.
+  claim every job in @scheduled {
+    every frame: Int {
+      if job.frames.has(frame) and awaits_retake(@rows, frame) { job.work.status is :retake }
+    }
+  }
   // Nobody is told to stop a frame that they're scheduled for.
   claim never_clash(@scheduled, @dropped)
   claim never_clash(@scheduled, @redone)
@@ -124,7 +130,7 @@ spec fn was_finished(rows: [Work], frame: Int) -> Bool {
   }
 }
 
-spec fn awaits_retake(rows: [Work], frame: Int) -> Bool {
+pub spec fn awaits_retake(rows: [Work], frame: Int) -> Bool {
   any row in rows {
     row.status is :retake and row.piece.span.first <= frame <= row.piece.span.last
   }
@@ -347,6 +353,7 @@ pub fn square(demand: Demand, rows: [Work]) -> Balance {
   tracked = frames_of(rows)
 
   // Where rows overlap, a retake goes on first, then work that has begun, then planned work.
+  spec leading = retakes
   unfinished = retakes
     + rows.filter(row => row.status is :ongoing)
     + rows.filter(row => row.status is :planned)
@@ -355,6 +362,13 @@ pub fn square(demand: Demand, rows: [Work]) -> Balance {
   prove every frame: Int { done.has(frame) == is_finished(rows, frame) }
   undone = demand.kept.without(done)
   shares = share_out(undone, unfinished)
+  prove every at, job in shares {
+    every frame: Int {
+      if job.frames.has(frame) and is_tracked(leading, frame) { at < leading.size }
+    }
+  }
+
+  prove every frame: Int { is_tracked(leading, frame) == awaits_retake(rows, frame) }
   scheduled = parts_of(demand.needed, shares)
   doubled = lost_parts(undone, unfinished, shares)
   prove never_clash(scheduled, doubled)

@@ -45,6 +45,10 @@ pub spec fn is_line_of(line: Finding, job: Job) -> Bool {
   is_under(line, job.work) and job.frames.spans.has(line.span)
 }
 
+spec fn shows_status(line: Finding, jobs: [Job]) -> Bool {
+  any job in jobs { is_line_of(line, job) and line.why == job.work.status.name }
+}
+
 pub spec fn says_to_stop(line: Finding, account: Account, label: Label, frame: Int) -> Bool {
   line.kind is :stop
     and line.account == account
@@ -134,7 +138,7 @@ fn from_jobs(kind: Kind, account: Account, jobs: [Job], why: Str?) -> List<Findi
     line.kind == kind
       and line.account == account
       and is_from(line, jobs)
-      and (why is none or why == line.why)
+      and if why is none { shows_status(line, jobs) } else { why == line.why }
   }
 
   claim every frame: Int {
@@ -155,7 +159,7 @@ fn from_jobs(kind: Kind, account: Account, jobs: [Job], why: Str?) -> List<Findi
       line.kind == kind
         and line.account == account
         and is_from(line, jobs)
-        and (why is none or why == line.why)
+        and if why is none { shows_status(line, jobs) } else { why == line.why }
     }
 
     invariant every frame: Int {
@@ -220,7 +224,7 @@ pub spec fn says_unused(line: Finding, is_canceled: Bool) -> Bool {
 pub spec fn is_backed(line: Finding, balance: Balance, is_canceled: Bool) -> Bool {
   match line.kind {
     :new_work => is_assigned(line, balance.rows)
-    :scheduled => is_from(line, balance.scheduled)
+    :scheduled => shows_status(line, balance.scheduled)
     :wasted => is_from(line, balance.wasted) and says_unused(line, is_canceled)
     :stop => (is_from(line, balance.dropped) and says_unused(line, is_canceled))
       or (is_from(line, balance.redone) and line.why == "already finished")

@@ -88,6 +88,44 @@ pub proof fn reason_to_stop_is_true(report: Comparison, line: Finding, frame: In
   }
 }
 
+// Frames that the director sent back can't pass for finished, whatever other rows have them.
+pub proof fn no_retake_passes_for_finished(report: Comparison, row: Work, frame: Int) {
+  spec account = Account { shot: row.piece.shot, department: row.department }
+
+  require report.tracker.has(row), row.status is :retake, row.piece.span.has(frame)
+
+  claim not report.plan.balances[account].finished.has(frame)
+  claim times_found(report.lines, :scheduled, account, frame)
+    == Int(is_needed(report.cut, report.handles, account.shot, frame))
+  claim every line in report.lines {
+    if line.kind is :stop and line.account == account and line.span.has(frame) {
+      line.why != "already finished"
+    }
+  } by {
+    reason_to_stop_is_true(report, line, frame)
+  }
+
+  is_finished_or_owed_once(report, account, frame)
+}
+
+// A retake keeps its frames before an ongoing or a planned row.
+pub proof fn retakes_are_scheduled_first(report: Comparison, line: Finding, frame: Int) {
+  require report.lines.has(line), line.kind is :scheduled, line.span.has(frame)
+  require plan.awaits_retake(report.tracker, line.account, frame)
+
+  claim line.why == "retake"
+  claim any row in report.tracker {
+    row.status is :retake and belongs_to(row, line.account) and is_under(line, row)
+  }
+
+  found = report.plan.balances[line.account]
+  prove plan.are_rows_of(found.rows, report.tracker, line.account)
+  prove balance.awaits_retake(found.rows, frame)
+  prove every job in found.scheduled {
+    if is_line_of(line, job) { job.frames.has(frame) and job.work.status is :retake }
+  }
+}
+
 // This is about the names and numbers that are printed, which are all that an artist has to go by.
 pub proof fn nobody_stops_a_scheduled_frame(
   report: Comparison,
