@@ -358,10 +358,11 @@ pub fn square(demand: Demand, rows: [Work]) -> Balance {
     + rows.filter(row => row.status is :ongoing)
     + rows.filter(row => row.status is :planned)
   prove every row in unfinished { rows.has(row) and row.status is not :finished }
-  prove every row in rows { row.status is :finished or unfinished.has(row) }
   prove every frame: Int { done.has(frame) == is_finished(rows, frame) }
   undone = demand.kept.without(done)
   shares = share_out(undone, unfinished)
+
+  // The retakes lead the list, so no later row gets any of their frames.
   prove every at, job in shares {
     every frame: Int {
       if job.frames.has(frame) and is_tracked(leading, frame) { at < leading.size }
@@ -378,7 +379,6 @@ pub fn square(demand: Demand, rows: [Work]) -> Balance {
     }
   }
 
-  prove lists_losers(doubled, unfinished, scheduled)
   prove lists_losers(doubled, rows, scheduled)
   Balance {
     rows,

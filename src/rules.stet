@@ -120,7 +120,6 @@ pub proof fn retakes_are_scheduled_first(report: Comparison, line: Finding, fram
 
   found = report.plan.balances[line.account]
   prove plan.are_rows_of(found.rows, report.tracker, line.account)
-  prove balance.awaits_retake(found.rows, frame)
   prove every job in found.scheduled {
     if is_line_of(line, job) { job.frames.has(frame) and job.work.status is :retake }
   }

@@ -82,6 +82,7 @@ proof fn one_balance_finishes(report: Comparison, department: Department, drawin
   claim entries.count(entry => finishes(entry, department, drawing))
     == Int(is_done(report, department, drawing))
 
+  // Only the balance of the drawing's own account can have finished it.
   account = Account { shot: drawing.shot, department }
   if entries.find_where(entry => entry.key == account) is some(at) {
     prove plan.is_squared(
