@@ -51,6 +51,15 @@ expect_line 'animation to stop 0 240000 0 240000'
 expect_line 'color (unassigned) owed 200000 400000'
 [ "$(grep -c 'has newly owed frames' report)" = 19999 ]
 
+# The first 50 frames of every shot's layout are sent back.
+awk 'BEGIN {
+  for (i = 1; i <= 20000; i++) print "old" i ",layout,Bo,1001,1050,retake"
+}' >> tracker.csv
+"$PROGRAM" edit.csv tracker.csv --links links.csv > report
+expect_line 'layout 1800000 1000000 200000 600000 240000 240000'
+"$PROGRAM" edit.csv tracker.csv --links links.csv --previous previous.csv --changes > report
+expect_line 'layout owed 1000000 200000 400000 800000'
+
 # One shot is cut into 50,000 pieces, and tracked a frame at a time, backward.
 awk 'BEGIN {
   print "shot,first,last" > "edit.csv"
