@@ -65,7 +65,8 @@ its first and its last frame.
 **The tracker** has a row for each range of work, with those three columns and these:
 - `department` (département): layout, animation or color (couleur)
 - `artist` (artiste), which may be blank
-- `status` (statut): finished (done, terminé), ongoing (wip, en cours) or planned (todo, à faire)
+- `status` (statut): finished (done, terminé), ongoing (wip, en cours), planned (todo, à faire) or
+  [retake](#retakes) (reprise, à refaire)
 
 **The links** say that frame n of `shot` is frame n + `offset` (décalage) of `source` (origine).
 A shot that's split or reused under its own name needs no link.
@@ -89,10 +90,32 @@ the `--links` that aren't marked `other`. A file with only its headings says tha
 uses the tracker's names. Without `--previous-links`, a previous edit is refused if it has a name
 that a link marked `other` gives another source or offset.
 
+## Retakes
+When the director sends frames back, add a `retake` row, and keep the finished one as a record. When
+the retake is done, change its status to `finished`.
+
+    s010,animation,Benoît,1001,1068,finished
+    s010,animation,Élodie,1021,1040,retake
+
+Those 20 frames now count as Scheduled in animation, and not as Finished. They're listed under OWED,
+AND ALREADY SCHEDULED, with the retake's artist, name and numbers and the note `retake`. The finished
+row may be above or below, under a linked name, or missing. Its other frames stay finished, and so
+do other departments'.
+
+- A retake keeps its frames before an ongoing row, a planned row or a later retake. That row is told
+  to stop them as `scheduled twice`, unless it has the same artist and shot name.
+- As with ongoing work, its spare frames are only listed as scheduled with `--owe-handles`.
+- Its frames that are neither in the edit nor spare are listed to stop. If a finished row has them,
+  they're still listed as wasted too.
+- With `--changes`, its frames are owed like any others, so they're no change if both edits owe them.
+- It counts in the tracker's order like any row. So without `--previous`, a retake that's added at
+  the top of the tracker can show a false move.
+
 ## What's proved
 The proofs begin with the rows that were read from the files, and end with the report's lines and
 totals, before those are laid out as text. They're about runs that reach a report. Most are stated
-in [src/rules.stet](src/rules.stet) and [src/change_rules.stet](src/change_rules.stet).
+in [src/rules.stet](src/rules.stet) and [src/change_rules.stet](src/change_rules.stet). A frame is
+finished in a department if a finished row has it there, and no retake does.
 
 **Links**
 - If the links are accepted, each one's shot leads to the drawings that its source stands for in the
@@ -124,7 +147,14 @@ in [src/rules.stet](src/rules.stet) and [src/change_rules.stet](src/change_rules
   that row's artist and name. So is every needed frame that isn't scheduled under them.
 - In a department, a frame is on one line to stop at most, for each artist and name. Unassigned rows
   count as one artist's.
-- A finished frame is listed as wasted, once, exactly when it's neither in the edit nor spare.
+- A frame is listed as wasted, once, exactly when a finished row has it and it's neither in the edit
+  nor spare.
+
+**Retakes**
+- No frame of a retake counts as Finished in its department, and nobody there is told to stop it as
+  "already finished".
+- If the edit needs that frame, it's on exactly one scheduled line, which has a retake's artist,
+  name and numbers, and the note "retake".
 
 **Moves**
 - A piece that's found to have moved shares frames with the piece at its old place. Finding the
@@ -158,7 +188,8 @@ in [src/rules.stet](src/rules.stet) and [src/change_rules.stet](src/change_rules
   shot, and the note "merely moved".
 - Also on generated input: reading the tracker and stopping at a bad row, encodings, separators and
   matching names, refusing circles of links and accepting other chains, which row keeps or stops a
-  frame that several have, and stopping duplicate work on spare frames that aren't owed.
+  frame that several have (beyond a retake's being scheduled first), and stopping duplicate work on
+  spare frames that aren't owed.
 - Which pieces moved, on generated edits. A shuffle of whole, split, overlapping or joined pieces
   moves the fewest frames. Shuffled shots and flashbacks are traced to their own old places. An edit
   moves nothing if it only trims, only renames, or only extends pieces and adds flashbacks.
