@@ -112,34 +112,41 @@ do other departments'.
   the top of the tracker can show a false move.
 
 ## What's proved
-The proofs begin with the rows that were read from the files, and end with the report's lines and
-totals, before those are laid out as text. They're about runs that reach a report. Most are stated
-in [src/rules.stet](src/rules.stet) and [src/change_rules.stet](src/change_rules.stet). A frame is
-finished in a department if a finished row has it there, and no retake does.
+These rules hold for any run that reaches a report. The proofs begin with the rows that were read
+from the files, and end with the report's lines and its totals by department. Reading the files and
+options, adding up the tables by artist and printing the report are only tested. Most of the rules
+are stated in [src/rules.stet](src/rules.stet) and [src/change_rules.stet](src/change_rules.stet).
+
+A frame is *finished* in a department if a finished row has it there, and no retake does. It's
+*needed* if it's in the edit, or if it's a spare frame and `--owe-handles` is given.
 
 **Links**
 - If the links are accepted, each one's shot leads to the drawings that its source stands for in the
-  tracker. That holds in the edit, and unless it's marked `other`, in the tracker too. A name with
-  no link stands for itself.
-- A link that changes a name in the tracker is only accepted if it says `same` or `other`.
+  tracker. That holds in the latest edit, and unless it's marked `other`, in the tracker too. A name
+  with no link stands for itself.
+- If `--previous-links` has the same links as `--links`, or neither is given, a piece leads to the
+  same drawings in both edits. In any other case, even `--links` alone, following the previous
+  edit's links is only tested. The rules on moves and changes start from the drawings it reached.
+- A link that gives a name in the tracker another source or offset is only accepted if it says
+  `same` or `other`.
 - The names listed as canceled are exactly the tracker's names for the shots that the edit has no
-  piece of, under any name. No line says "shot canceled" of another shot.
+  piece of, under any name. No other shot is stopped or wasted as "shot canceled".
 - A name in the edit is never listed as canceled, unless its link is marked `other`.
 
 **What's owed**
-- In each department, every frame of the edit is either finished in the tracker or on one line of
-  new or scheduled work, and never both. That holds however often it's reused, and under whatever
-  names. No other frame is owed, apart from spare ones with `--owe-handles`.
+- In each department, every needed frame is either finished or on one line of new or scheduled work,
+  and never both. That holds however often it's reused, and under whatever names. No other frame is
+  owed.
 - An owed frame is new work exactly when no tracker row of that department has it.
 - Reordering the edit changes neither which frames are new nor which are scheduled.
-- A department's Needed, Finished, New and Scheduled count each of those frames once. Its To stop
+- A department's Needed, Finished, New and Scheduled count each needed frame once. Its To stop
   and Wasted are the sums of its lines.
 
 **Who is told what**
 - A scheduled, stopped or wasted line has the department, artist, name and numbers of a tracker row
   that has all of its frames. That row is finished if they're wasted, and otherwise unfinished.
-- New work goes to an artist whose row in that shot and department is nearest. It's only unassigned
-  if none of those rows has an artist.
+- A line of new work goes, whole, to an artist whose row in that shot and department is nearest to
+  either of its ends. It's only unassigned if none of those rows has an artist.
 - No artist is told to stop a frame that they're scheduled for in that department under that name.
 - The reason to stop is true. The frame is finished, or it's in an unfinished row with another
   artist or name, or it's neither in the edit nor a spare frame.
@@ -157,12 +164,10 @@ finished in a department if a finished row has it there, and no retake does.
   name and numbers, and the note "retake".
 
 **Moves**
-- A piece that's found to have moved shares frames with the piece at its old place. Finding the
-  moves is only tested.
-- If both edits have the same links, a piece is given the same drawings in the previous edit as in
-  the latest.
-- The check behind the usual report's "merely moved" passes exactly when every department has a row
-  for each frame that the piece needs.
+- A piece that's listed as moved shares frames with the piece at its old place. That it really
+  moved, and that no move is missed, isn't proved: [REVIEWS.md](REVIEWS.md) has cases that go wrong.
+- A piece counts as having no new work exactly when every department has a row for each frame that
+  it needs. Giving it the note "merely moved" is only tested, here and with `--changes`.
 
 **Changes**
 - Both edits are squared with the same tracker and spare frames, by the rules above.
@@ -178,8 +183,7 @@ finished in a department if a finished row has it there, and no retake does.
 - The names that are newly canceled, or no longer canceled, are exactly the tracker's names for the
   shots that only the previous edit, or only the latest, has a piece of. No stopped, wasted or NO
   LONGER line says "shot canceled" while a piece of that shot remains.
-- The check behind this report's "merely moved" passes exactly when no frame that the piece needs is
-  newly owed.
+- A piece counts as having newly owed frames exactly when one that it needs is on a NEWLY OWED line.
 
 ## What's only tested
 - The printed text. Generated files go through the whole command, and its lines of work, totals,
@@ -191,8 +195,9 @@ finished in a department if a finished row has it there, and no retake does.
   frame that several have (beyond a retake's being scheduled first), and stopping duplicate work on
   spare frames that aren't owed.
 - Which pieces moved, on generated edits. A shuffle of whole, split, overlapping or joined pieces
-  moves the fewest frames. Shuffled shots and flashbacks are traced to their own old places. An edit
-  moves nothing if it only trims, only renames, or only extends pieces and adds flashbacks.
+  moves the fewest frames, though the tests miss the cases in REVIEWS.md. Shuffled shots and
+  flashbacks are traced to their own old places. An edit moves nothing if it only trims, only
+  renames, or only extends pieces and adds flashbacks.
 - On generated edits that each have their own links: the moves depend only on the drawings shown, an
   edit compared with itself has none, and the previous edit changes nothing else in the usual
   report. Also when a previous edit is refused for lack of its links.
