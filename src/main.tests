@@ -171,6 +171,31 @@ test "bad input is refused, and no report is printed" with scenarios {
   })
 }
 
+fn ditto_at(place: Str) -> CommandResult {
+  refusal(
+    "{place}: a lone \" looks like a ditto mark, and would hide the lines after it: "
+      + "write the cell out, or begin its text right after the quote"
+  )
+}
+
+test "ditto marks in an edit don't cancel a shot" with scenarios {
+  with_files("", "c,layout,Ana,1,100,finished", () => {
+    write_file("edit.csv", "shot,first,last,note\na,1,100,nuit\nb,1,100,\"\nc,1,100,\"\n")
+    expect run_command("edit.csv tracker.csv") == ditto_at("edit.csv:3")
+  })
+}
+
+test "ditto marks in a tracker don't lose a row" with scenarios {
+  with_files("a,1,100", "", () => {
+    write_file(
+      "tracker.csv",
+      "Plan;Département;Artiste;Début;Fin;Statut\r\na;layout;Ana;1;100;terminé\r\n"
+        + "a;animation;\";1;100;terminé\r\na;couleur;\";1;50;en cours\r\n",
+    )
+    expect run_command("edit.csv tracker.csv") == ditto_at("tracker.csv:3")
+  })
+}
+
 test "the refusal of an unknown status mentions retakes" with scenarios {
   with_files("s010,1,10", "s010,layout,Ana,1,10,Retake\ns010,animation,Benoît,1,10,maybe", () => {
     expect run_command("edit.csv tracker.csv")
