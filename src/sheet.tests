@@ -39,6 +39,79 @@ test "an ignored column changes nothing" (heading: List<Mark>, notes: List<List<
   expect cells_of(text) == List.filled_by(notes.size, at => "{at + 2}: a {at + 1}")
 }
 
+// In these, | stands for the separator.
+table Note        | written: Str {
+  blank           | ""
+  word            | "nuit"
+  quoted_quote    | "\"\"\"\""
+  separator_first | "\" | nuit\""
+  two_lines       | "\"nuit|\npluie\""
+  quote_ends_line | "\"\"\"\n|\"\"|\n\""
+}
+
+table Ditto | written: Str {
+  bare      | "\""
+  spaced    | "\"  "
+  no_break  | "\"\u{a0}"
+  unseen    | "\"\u{200b} "
+}
+
+// Returns the headings and the rows, each with a note in its first, middle and last column.
+fn rows_with(notes: [[Note; 3]]) -> List<List<Text>> {
+  List.filled_by(notes.size, at => {
+    [start, middle, end] = notes[at]
+    (shot, first): (Text, Text) = if at == 0 { ("shot", "first") } else { ("a", "{at}") }
+    [start.written, shot, middle.written, first, end.written]
+  })
+}
+
+// Tries each way that a spreadsheet might save the rows.
+fn saved(rows: [List<Text>]) -> Text {
+  text = rows.map(cells => cells.join("|")).join("\n")
+  each("", "\u{feff}") + text.replace("|", each(",", ";", "\t")).replace("\n", each("\n", "\r\n"))
+}
+
+fn line_of(rows: [List<Text>], row: Int, column: Int) -> Int {
+  passed = rows[..row].map(cells => cells.join("") + "\n") + rows[row][..column]
+  1 + passed.join("").count("\n")
+}
+
+test "every row is read, whatever is quoted in its notes" (notes: [[Note; 3]; 4]) {
+  rows = rows_with(notes)
+  expect cells_of(saved(rows)) == [1, 2, 3].map(at => "{line_of(rows, at, 0)}: a {at}")
+}
+
+type Place = Int where 0 <= it <= 4
+
+test "ditto marks on several rows are refused at the first, in any column" (
+  notes: [[Note; 3]; 5],
+  dittos: [(Place, Ditto)?; 5],
+) {
+  var rows = rows_with(notes), lines = List<Int>()
+  for at, drawn in dittos {
+    (column, ditto) = drawn else continue
+    rows[at][column] = ditto.written
+    lines.push(line_of(rows, at, column))
+
+    // Another quote on the same line would close it.
+    for edit cell in rows[at][column + 1..] {
+      if cell.has('"') { cell = "jour" }
+    }
+  }
+
+  if lines.size >= 2 {
+    expect problem_in(saved(rows)).starts_with("{lines[0]}: a lone \" looks like a ditto mark")
+  }
+}
+
+test "no file with a ditto mark is accepted, even if a whole row has them" {
+  mask = each(1..256)
+  cells: List<Text> = List.filled_by(8, at => if (mask >> at) % 2 == 1 { "\"" } else { "1" })
+  headings: List<Text> = ["shot", "first", "note", "more"]
+  text = saved([headings, copy cells[..4], copy cells[4..]])
+  expect parse(text, [:shot, :first]) fails Problem { .. }
+}
+
 test "a French spreadsheet's file is read in either encoding" {
   expect cells_of("\u{feff}Plan;Début\r\ncœur, été;12\r\n") == ["2: cœur, été 12"]
   windows = concat(["Plan;D", [0xE9], "but\r\nc", [0x9C], "ur", [0xA0], ";12\r\n"])
