@@ -29,6 +29,7 @@
 14. A recut that only moves, renames, splits or repeats the same frames has no More and no Fewer.
 15. No frame that awaits a retake counts as Finished in that department, and nobody there is told
     that it's "already finished".
+16. No row disappears behind a ditto mark.
 
 ## Other rules
 - The edit and the tracker are CSV, with English or French headings. An EDL or timecodes have to be
@@ -50,6 +51,8 @@
   at frame 0 or 1.
 - A file that mixes UTF-8 and Windows-1252 is refused. Another encoding, such as an old Mac's, is
   refused only if it has a byte that Windows-1252 lacks. Otherwise its accents are misread.
+- The spaces after a ditto mark may be of any kind, and invisible characters count among them. A
+  ditto mark that no later line closes is refused too, as an unclosed quote or a row that's short.
 - An option can only be given once, so all the links go in one file.
 - An edit with no pieces is refused, as a failed export. An empty tracker is accepted.
 - A shot can have only one link. Links may form a chain, but not a circle. A blank offset is 0.

@@ -59,6 +59,10 @@ They're CSV, with commas, semicolons or tabs, in UTF-8 or Windows-1252. The firs
 headings, in English or French and in any order. Other columns are ignored. A range includes both
 its first and its last frame.
 
+Don't use a lone `"` as a ditto mark. A cell is refused if its opening quote is followed, after any
+spaces, by the separator or the line's end, and it's closed on a later line. Other quoted notes may
+have several lines.
+
 **The edit** has a row for each piece, in running order: `shot` (plan), `first` (début) and `last`
 (fin). These are the shot's own frame numbers, without spare frames.
 

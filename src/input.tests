@@ -54,10 +54,18 @@ test "two names match exactly when they read alike" (one: Typed, other: Typed) {
   expect (rows[0].artist == rows[1].artist) == read_alike
 }
 
-test "a cell that looks blank is blank" (gap: Gap?, unseen: Unseen) {
+test "a cell that looks blank is blank, unless it may be two ditto marks" (
+  gap: Gap?,
+  unseen: Unseen,
+) {
   cell = "\"{unseen.written}{gap?.written else ""}{unseen.written}\""
-  expect tracker_with("a,color,{cell},1,9,wip")[0].artist == ""
-  expect problem_in("{cell},color,Bo,1,9,wip") == "2: shot is blank"
+  if gap == :line_break {
+    expect problem_in("a,color,{cell},1,9,wip").starts_with("2: a lone \" looks like a ditto mark")
+    expect problem_in("{cell},color,Bo,1,9,wip") == problem_in("a,color,{cell},1,9,wip")
+  } else {
+    expect tracker_with("a,color,{cell},1,9,wip")[0].artist == ""
+    expect problem_in("{cell},color,Bo,1,9,wip") == "2: shot is blank"
+  }
 }
 
 test "a tracker row that can't be understood is refused" {

@@ -105,11 +105,13 @@ fn as_seen(cell: Str) -> Text {
   unicode.words(visible).join(" ")
 }
 
-// Returns the next row that isn't blank.
-fn next_filled(edit reader: csv.Reader) -> List<Text>? {
+// Returns the next row that isn't blank. Ditto marks with tabs between them only look blank.
+fn next_filled(edit reader: csv.Reader, separator: csv.Separator) -> List<Text>? {
   while (reader.next() catch e { fail Problem { line: e.line, message: "{e.kind.message()}" } }) {
     cells = reader.row.map(cell => as_seen(cell))
-    if cells.any(cell => not cell.is_empty()) { return cells }
+    if cells.any(cell => not cell.is_empty()) or reader.row.any(cell => cell.has(separator)) {
+      return cells
+    }
   }
 
   none
@@ -123,19 +125,53 @@ const separators: List<csv.Separator> = ['\t', ';', ',']
 fn separator_of(text: Str, required: [Column]) -> csv.Separator {
   for separator in separators {
     var reader = csv.reader(text, separator)
-    headings = (next_filled(edit reader) catch _ { none }) else continue
+    headings = (next_filled(edit reader, separator) catch _ { none }) else continue
     if required.all(column => headings.any(heading => column.has_heading(heading))) {
       return separator
     }
   }
 
+  // A ditto mark among the headings may be what hides them.
+  for separator in separators { refuse_dittos(text, separator) }
   csv.guess_separator(text)
+}
+
+// Splits what follows an opening quote into the cell, as it's written, and the text after it.
+fn cut_at_closing_quote(text: Str) -> (Str, Str)? {
+  var rest = try text.cut('"').1
+  while rest.strip_prefix("\"") is some(doubled) { rest = try doubled.cut('"').1 }
+  (text.first_bytes(text.size - rest.size - 1), rest)
+}
+
+// A lone quote, meant as a ditto mark, would open a cell that takes in the rows up to the next
+// quote.
+fn refuse_dittos(text: Str, separator: csv.Separator) {
+  var rest = text.trim_prefix("\u{feff}"), line = 1
+  while rest.cut('"') is (before, some(opened)) {
+    // The reader refuses a quote that's in the middle of a cell, or is never closed.
+    if before.bytes.last() is some(byte) and byte != separator and byte != '\n' { return }
+    (cell, after) = cut_at_closing_quote(opened) else return
+
+    line += before.count("\n")
+    if cell.cut('\n') is (first_line, some(_)) and as_seen(first_line.cut(separator).0).is_empty() {
+      fail Problem {
+        line,
+        message: "a lone \" looks like a ditto mark, and would hide the lines after it: "
+          + "write the cell out, or begin its text right after the quote",
+      }
+    }
+
+    line += cell.count("\n")
+    rest = after
+  }
 }
 
 // Returns each row that isn't blank, with its line number.
 fn filled_rows(text: Str, required: [Column]) -> List<(Int, List<Text>)> {
-  var rows = List<(Int, List<Text>)>(), reader = csv.reader(text, separator_of(text, required))
-  while next_filled(edit reader) is some(cells) { rows.push((reader.line, cells)) }
+  separator = separator_of(text, required)
+  refuse_dittos(text, separator)
+  var rows = List<(Int, List<Text>)>(), reader = csv.reader(text, separator)
+  while next_filled(edit reader, separator) is some(cells) { rows.push((reader.line, cells)) }
   rows
 }
 
