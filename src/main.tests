@@ -196,6 +196,30 @@ test "ditto marks in a tracker don't lose a row" with scenarios {
   })
 }
 
+// Writes a tracker whose second row is in Windows-1252.
+fn tracker_before_windows_row(row: [u8]) {
+  headings = "shot,department,artist,first,last,status\n"
+  write_file("tracker.csv", concat([headings, row, "\na,color,Zo", [0xE9], ",1,100,wip\n"]))
+}
+
+test "a tracker in two encodings is refused, though its UTF-8 has no French accent" with scenarios {
+  with_files("a,1,100", "", () => {
+    tracker_before_windows_row("a{each("", "\u{200b}")},layout,Michał,1,100,done")
+    expect run_command("edit.csv tracker.csv") == refusal(
+      "tracker.csv:3: this line isn't all UTF-8, but line 2 has some: "
+        + "check the accents, and save it as CSV UTF-8"
+    )
+  })
+}
+
+test "a tracker that's all in Windows-1252 is read" with scenarios {
+  with_files("a,1,100", "", () => {
+    tracker_before_windows_row(concat(["a,layout,Beno", [0xEE], "t,1,100,done"]))
+    expect rows_under("FRAMES BY DEPARTMENT")[0] == "layout 100 100 0 0 0 0"
+    expect rows_under("OWED") == ["color Zoé a 1-100 100 ongoing"]
+  })
+}
+
 test "the refusal of an unknown status mentions retakes" with scenarios {
   with_files("s010,1,10", "s010,layout,Ana,1,10,Retake\ns010,animation,Benoît,1,10,maybe", () => {
     expect run_command("edit.csv tracker.csv")
