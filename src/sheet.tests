@@ -168,6 +168,21 @@ test "names are read as they were typed, unless the file mixes encodings" (
   }
 }
 
+test "a line in UTF-8 is never read as Windows-1252, whatever its characters" (
+  drawn: Char,
+  letter: Letter,
+) {
+  character = each(drawn, 'ł', 'ɠ', 'Я', '森', '\u{200b}', '\u{fffd}', '🎬')
+  utf8 = concat(["a{character},1\n"])
+  windows = concat(["Zo", [0xE9, letter.windows_byte], ",1\n"])
+  if not utf8.is_ascii() {
+    expect problem_in(concat(["shot,first\n", utf8, windows]))
+      .starts_with("3: this line isn't all UTF-8, but line 2 has some")
+    expect problem_in(concat(["shot,first\n", windows, "b,1\n", utf8]))
+      .starts_with("2: this line isn't all UTF-8, but line 4 has some")
+  }
+}
+
 test "what can't be understood is refused, with its line" {
   expect problem_in("") == "1: the file is empty"
   expect problem_in([0xFF, 0xFE, 's', 0]) == "1: this isn't CSV text: save it as CSV UTF-8"
