@@ -49,8 +49,10 @@
   read, and the tracker is read first.
 - Frame numbers and offsets may be negative, and have to fit in 32 bits. Spare frames don't stop
   at frame 0 or 1.
-- A file that mixes UTF-8 and Windows-1252 is refused. Another encoding, such as an old Mac's, is
-  refused only if it has a byte that Windows-1252 lacks. Otherwise its accents are misread.
+- A file with a line that isn't UTF-8 is refused as mixed if another is valid UTF-8 but not plain
+  ASCII, even by chance, or if any line has a byte-order mark or a Western character in UTF-8.
+- Another encoding, such as an old Mac's, is only noticed if it has a byte that Windows-1252 lacks.
+  Otherwise its accents are misread.
 - The spaces after a ditto mark may be of any kind, and invisible characters count among them. A
   ditto mark that no later line closes is refused too, as an unclosed quote or a row that's short.
 - An option can only be given once, so all the links go in one file.

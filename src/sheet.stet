@@ -48,12 +48,18 @@ fn Column.has_heading(self, heading: Str) -> Bool {
 // The characters for bytes 0x80 to 0x9F, where Windows-1252 differs from Latin-1. � is unused.
 const windows_characters: List<Char> = "€�‚ƒ„…†‡ˆ‰Š‹Œ�Ž��‘’“”•–—˜™š›œ�žŸ".char_list()
 
-// Whether the line has a byte-order mark, or an accent or other Western character in UTF-8. Other
-// UTF-8 can be chance: in Windows-1252, É and a no-break space have the bytes of ɠ.
+// Whether the line has a byte-order mark, or an accent or other Western character in UTF-8.
 fn shows_utf8(line: [u8]) -> Bool {
   line.utf8_lossy().chars.any(c => {
     Int(c) is 0xA0..=0xFF | 0x300..=0x36F | 0xFEFF or (c != '�' and windows_characters.has(c))
   })
+}
+
+// Other UTF-8 only counts if its whole line is valid, since it can be chance: in Windows-1252, É
+// and a no-break space have the bytes of ɠ.
+fn find_utf8(lines: [[u8]]) -> Int? {
+  lines.find_where(line => shows_utf8(line))
+    else lines.find_where(line => line.utf8() is not none and not line.is_ascii())
 }
 
 // Excel's plain CSV is in Windows-1252 on a French computer.
@@ -64,7 +70,7 @@ fn decode(bytes: [u8]) -> Text {
 
   if bytes.utf8() is some(text) { return text }
   lines = bytes.split('\n').list()
-  if lines.find_where(line => shows_utf8(line)) is some(at) {
+  if find_utf8(lines) is some(at) {
     other = lines.find_where(line => line.utf8() is none) else panic("some line isn't UTF-8")
     fail Problem {
       line: other + 1,

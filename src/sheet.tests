@@ -117,8 +117,9 @@ test "a French spreadsheet's file is read in either encoding" {
   windows = concat(["Plan;D", [0xE9], "but\r\nc", [0x9C], "ur", [0xA0], ";12\r\n"])
   expect cells_of(windows) == ["2: cœur 12"]
 
-  // É and the no-break space after it happen to be valid UTF-8.
-  expect cells_of(concat(["Plan;D", [0xE9], "but\nCAF", [0xC9, 0xA0], ";1"])) == ["2: CAFÉ 1"]
+  // É and the no-break space after it happen to be valid UTF-8, but their line isn't.
+  expect cells_of(concat(["Plan;D", [0xE9], "but\n", [0xC9, 'T', 0xC9, 0xA0], ";1"]))
+    == ["2: ÉTÉ 1"]
   expect windows_characters.size == 32
 }
 
@@ -126,6 +127,13 @@ test "a file that's in neither encoding is refused" {
   expect problem_in(concat(["shot,first,note\nforêt,1,\nb,1,Zo", [0xE9]]))
     == "3: this line isn't all UTF-8, but line 2 has some: "
       + "check the accents, and save it as CSV UTF-8"
+
+  expect problem_in(concat(["shot,first,note\nforêt,1,Zo", [0xE9]]))
+    .starts_with("2: this line isn't all UTF-8, but line 2 has some")
+
+  // The second line is only valid UTF-8 by chance.
+  expect problem_in(concat(["Plan;D", [0xE9], "but\nCAF", [0xC9, 0xA0], ";1"]))
+    .starts_with("1: this line isn't all UTF-8, but line 2 has some")
 
   // This is an old Mac's ê.
   expect problem_in(concat(["shot,first\nfor", [0x90], "t,1"]))
