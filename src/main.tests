@@ -454,6 +454,40 @@ test "a split with no link isn't paired, but is pointed out" with scenarios {
   })
 }
 
+fn unknown_name(line: Int, name: Str) -> Text {
+  "recut: links.csv:{line}: {name} is in no edit and not in the tracker: is it spelled right?\n"
+}
+
+fn finished_rows(shots: Str) -> Text {
+  shots.words()
+    .map(shot => Department.all.map(step => "{shot},{step.name},Ana,1,100,finished\n").join(""))
+    .join("")
+}
+
+test "a link with a mistyped shot is warned of, and the report stands" with scenarios {
+  with_files("", finished_rows("s010 s020 s030"), () => {
+    write_file(
+      "edit.csv",
+      "shot,first,last,note\ns010,1,100,\"nuit,\npluie\"\ns020,1,100,\"\"\"\"\n",
+    )
+    link("s20,s030,0,other")
+    expect run_command("edit.csv tracker.csv --links links.csv") == CommandResult {
+      stdout: run_command("edit.csv tracker.csv").stdout,
+      stderr: unknown_name(2, "s20"),
+    }
+
+    expect rows_under("CANCELED", "--links links.csv") == ["s030"]
+  })
+}
+
+test "a mistyped source is warned of if its link is marked same" with scenarios {
+  with_files("a,1,50\nb,1,50\nd,1,100", finished_rows("a c") + "b,color,Bo,1,50,ongoing", () => {
+    link("d,c,0,\nb,aa,50,same")
+    expect run_command("edit.csv tracker.csv --links links.csv").stderr == unknown_name(3, "aa")
+    expect rows_under("PAIRED", "--links links.csv") == ["b 1-50 aa 51-100", "d 1-100 c 1-100"]
+  })
+}
+
 fn write_files(drawn: Episode) {
   write_file("edit.csv", drawn.edit_file())
   write_file("tracker.csv", drawn.tracker_file())
