@@ -1,5 +1,5 @@
 // These tests run the real main on a simulated machine.
-import server/scenarios { CommandResult, run_command, write_file }
+import server/scenarios { CommandResult, read_file, run_command, write_file }
 import ./change_cases
 import ./change_model { Line, Recut, measures }
 import ./episode { Department }
@@ -494,10 +494,21 @@ fn write_files(drawn: Episode) {
   write_file("links.csv", drawn.links_file())
 }
 
+fn names_in_previous_edit() -> List<Name> {
+  text = read_file("old.csv") else panic("it has been written")
+  text.lines()[1..].map(line => Name.from_name(line.cut(',').0) else panic("a shot"))
+}
+
+fn warnings_for(drawn: Episode, previous: [Name]) -> Text {
+  drawn.unknown_names(previous).map(((line, name)) => unknown_name(line, name.name)).join("")
+}
+
+// Every run is also checked for exactly the warnings that the model expects.
 fn report_for(drawn: Episode, options: Str = "") -> Text {
   write_files(drawn)
   result = run_command("edit.csv tracker.csv --links links.csv {drawn.options()} {options}")
-  expect result.stderr == "" and result.exit_code == 0
+  previous: List<Name> = if options.contains("--previous") { names_in_previous_edit() } else { [] }
+  expect result.stderr == warnings_for(drawn, previous) and result.exit_code == 0
   result.stdout
 }
 
@@ -649,6 +660,22 @@ fn report_since(drawn: Episode, earlier: Episode, options: Str = "") -> Text {
   report_for(drawn, "{with_previous} {options}")
 }
 
+// With so few pieces and rows, a link often has a name that nothing else does.
+test "a link's unknown names are warned of after either report" (
+  clips: [model.Clip; 2],
+  row: model.Row?,
+  links: [model.Link?; 4],
+  previous_links: [model.Link?; 4],
+) with scenarios {
+  scenarios.run(main, autostart: false, () => {
+    drawn = Episode { cut: [clips[0]], rows: [row; 14], links, spare: 0, are_owed: false }
+    earlier = drawn.as_of(Previous { cut: [clips[1]], links: previous_links })
+    _ = report_for(drawn)
+    _ = report_since(drawn, earlier)
+    _ = report_since(drawn, earlier, "--changes")
+  })
+}
+
 fn places_moved(printed: Str) -> List<Text> {
   cells_under(printed, "MOVED").map(cells => "{cells[0]}>{cells[1]}")
 }
@@ -697,7 +724,10 @@ test "a previous edit needs its links exactly when it has a renumbered name" (
     if cut.find_where(clip => drawn.is_renumbered(clip.name)) is some(at) {
       expect result == unclear_name("old.csv:{at + 2}", cut[at].name.name)
     } else {
-      expect result == CommandResult { stdout: report_since(drawn, earlier) }
+      expect result == CommandResult {
+        stdout: report_since(drawn, earlier),
+        stderr: warnings_for(drawn, cut.map(clip => clip.name)),
+      }
     }
   })
 }

@@ -115,17 +115,36 @@ pub fn Episode.tracker_file(self) -> Text {
   text
 }
 
+fn Episode.elsewhere(self, name: Name, link: Link) -> Text {
+  is_used = @tracker().any(row => row.clip.name == name) or @links.any(each => each?.source == name)
+  if not link.holds_elsewhere(name) { "other" } else if is_used { "same" } else { "" }
+}
+
 pub fn Episode.links_file(self) -> Text {
   var text = "shot,source,offset,elsewhere\n"
   for name in Name.all {
     link = @links[Int(name)] else continue
-    is_used =
-      @tracker().any(row => row.clip.name == name) or @links.any(each => each?.source == name)
-    elsewhere = if not link.holds_elsewhere(name) { "other" } else if is_used { "same" } else { "" }
-    text.add("{name.name},{link.source.name},{link.offset},{elsewhere}\n")
+    text.add("{name.name},{link.source.name},{link.offset},{@elsewhere(name, link)}\n")
   }
 
   text
+}
+
+// Returns the names in the links to warn of, each with its line.
+pub fn Episode.unknown_names(self, previous: [Name]) -> List<(Int, Name)> {
+  used = @cut.map(clip => clip.name) + previous + @tracker().map(row => row.clip.name)
+  rows = Name.all.filter_map(name => (name, try @links[Int(name)]))
+  var found = List<(Int, Name)>()
+  for at, (shot, link) in rows {
+    others = rows[..at] + rows[at + 1..]
+    known = used + others.map(row => row.0) + others.map(row => row.1.source)
+    if not known.has(shot) { found.push((at + 2, shot)) }
+    if @elsewhere(shot, link) == "same" and not known.has(link.source) {
+      found.push((at + 2, link.source))
+    }
+  }
+
+  found
 }
 
 pub fn Episode.options(self) -> Text {
