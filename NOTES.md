@@ -58,6 +58,9 @@
 - An option can only be given once, so all the links go in one file.
 - An edit with no pieces is refused, as a failed export. An empty tracker is accepted.
 - A shot can have only one link. Links may form a chain, but not a circle. A blank offset is 0.
+- A name in `--links` is warned of once at most, even if it's both a row's shot and its source. The
+  previous edit's names count as they're written. `--previous-links` isn't checked, and its names
+  don't count.
 - Whether a previous edit needs `--previous-links` goes by each link as it's written, even if later
   links lead back to the same frames. A link from a name to itself, with no offset, doesn't count.
 - A canceled shot is listed under each name that the tracker has for it. If the latest edit has a

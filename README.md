@@ -88,6 +88,12 @@ under the new name. Write `other` (autre) if it's a shot that had the name befor
 If a brand-new shot takes a name that the tracker has, link it to an unused name and mark it
 `other`. Otherwise it's taken for the old shot, whose frames may be finished.
 
+A mistyped link can cancel the wrong shot. So each row's shot is checked, and its source too if it's
+marked `same`. A name that's in neither edit, nor the tracker, nor another row of `--links` gets a
+warning on standard error, after the report. Old links may linger, so the exit code is still 0.
+
+    recut: links.csv:2: s20 is in no edit and not in the tracker: is it spelled right?
+
 **The previous links** have the same form. The previous edit goes through them as the latest goes
 through `--links`. The shots and frames that it reaches are then read as the tracker's are, through
 the `--links` that aren't marked `other`. A file with only its headings says that the previous edit

@@ -6,8 +6,9 @@ import ./changes { Changes }
 import ./comparison { Comparison }
 import ./episode { Piece, Work }
 import ./input
+import ./link_typos
 import ./order
-import ./pairing { Pairing }
+import ./pairing { Link, Pairing }
 import ./plan { HandleCount, Handles, Plan }
 import ./report
 import ./sheet
@@ -33,16 +34,26 @@ Options is cli.Cli { cut as "EDIT", tracker as "TRACKER" }
 
 type BadInput { message: Text }
 
-fn load<T: Owned>(file: cli.File, parse: fn([u8]) -> T fails sheet.Problem) -> T {
-  bytes = io.read(file.path()) catch e { fail BadInput { message: "{e.unquoted()}" } }
-  parse(bytes) catch e {
-    fail BadInput { message: "{file.text()}:{e.line}: {e.message}" }
-  }
+fn message_about(file: cli.File, problem: sheet.Problem) -> Text {
+  "{file.text()}:{problem.line}: {problem.message}"
 }
 
-fn load_links(links: cli.File?, rows: [Work], edit shots: input.Spellings) -> Pairing {
-  file = links else return Pairing.unlinked()
-  load(file, bytes => Pairing(input.parse_links(bytes, edit shots), rows))
+fn load<T: Owned>(file: cli.File, parse: fn([u8]) -> T fails sheet.Problem) -> T {
+  bytes = io.read(file.path()) catch e { fail BadInput { message: "{e.unquoted()}" } }
+  parse(bytes) catch e { fail BadInput { message: message_about(file, e) } }
+}
+
+fn load_links(
+  links: cli.File?,
+  rows: [Work],
+  edit shots: input.Spellings,
+) -> (List<Link>, Pairing) {
+  file = links else return ([], Pairing.unlinked())
+  load(file, bytes => {
+    written = input.parse_links(bytes, edit shots)
+    pairing = Pairing(written, rows)
+    (written, pairing)
+  })
 }
 
 fn load_previous(
@@ -58,23 +69,34 @@ fn load_previous(
     load(file, bytes => input.parse_edit(bytes, edit shots))
   }
 
-  earlier = load_links(links, rows, edit shots)
+  (_, earlier) = load_links(links, rows, edit shots)
   pieces.map(piece => latest.place_in_previous(piece, earlier))
 }
 
-fn compare(options: Options) -> Text {
+data Outcome { report: Text, warnings: List<Text> }
+
+fn compare(options: Options) -> Outcome {
   var shots = input.Spellings()
   rows = load(options.tracker, bytes => input.parse_tracker(bytes, edit shots))
   pieces = load(options.cut, bytes => input.parse_edit(bytes, edit shots))
-  pairing = load_links(options.links, rows, edit shots)
+  (links, pairing) = load_links(options.links, rows, edit shots)
   previous = options.previous.map(
     file => load_previous(file, options.previous_links, rows, pairing, edit shots)
   )
 
+  warnings: List<Text> = if options.links is some(file) {
+    link_typos.list(links, pieces + (previous else []), rows).map(typo => message_about(file, typo))
+  } else {
+    []
+  }
+
   handles = Handles { count: options.handles, are_owed: options.owe_handles }
   if options.changes {
     earlier = previous else panic("the options require --previous")
-    return change_report.of(Changes(earlier, pieces, rows, pairing, handles))
+    return Outcome {
+      report: change_report.of(Changes(earlier, pieces, rows, pairing, handles)),
+      warnings,
+    }
   }
 
   compared = Comparison(pieces, rows, pairing, handles)
@@ -84,18 +106,23 @@ fn compare(options: Options) -> Text {
     (order.of_tracker(compared.tracker), "THE TRACKER'S ORDER")
   }
 
-  report.of_work(compared)
+  text = report.of_work(compared)
     + report.of_moves(compared, earlier, source)
     + report.of_repeats(compared.cut)
     + report.of_links(compared.cut)
+  Outcome { report: text, warnings }
 }
 
 fn main() -> u8 {
   options = cli.read<Options>("recut", reject_repeats: true) catch e { return cli.report(e) }
-  text = compare(options) catch e {
+  outcome = compare(options) catch e {
     return io.report(1, "recut: {system.unquoted_line(e.message)}")
   }
 
-  io.with_stdout(add => add(text)) catch e { return io.report(3, "recut: output was lost: {e}") }
+  io.with_stdout(add => add(outcome.report)) catch e {
+    return io.report(3, "recut: output was lost: {e}")
+  }
+
+  for warning in outcome.warnings { Log.line("recut: {system.unquoted_line(warning)}") }
   0
 }

@@ -488,6 +488,14 @@ test "a mistyped source is warned of if its link is marked same" with scenarios 
   })
 }
 
+test "a name is known whatever its case, and is warned of once, safely" with scenarios {
+  with_files("Nuit,1,50", "", () => {
+    link("x,X,0,same\nNUIT,new,0,other\n\ny,z\u{1b},0,same")
+    expect run_command("edit.csv tracker.csv --links links.csv").stderr
+      == unknown_name(2, "x") + unknown_name(5, "y") + unknown_name(5, `z\x1b`)
+  })
+}
+
 fn write_files(drawn: Episode) {
   write_file("edit.csv", drawn.edit_file())
   write_file("tracker.csv", drawn.tracker_file())
