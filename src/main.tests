@@ -4,6 +4,7 @@ import ./change_cases
 import ./change_model { Line, Recut, measures }
 import ./episode { Department }
 import ./model { Entry, Episode, Fate, Name, Previous }
+import ./move_cases
 import ./retake_cases
 
 const example_edit: [u8] = embed "../example/edit.csv"
@@ -760,8 +761,8 @@ const changes_since = "--previous old.csv --changes"
 
 fn previous_edit(rows: Str) { write_file("old.csv", "shot,first,last\n{rows}") }
 
-test "the owner's reports of changes and of retakes" with scenarios {
-  cases = change_cases.cases + retake_cases.cases
+test "the owner's reports of changes, retakes and moves" with scenarios {
+  cases = change_cases.cases + retake_cases.cases + move_cases.cases
   scenarios.run(main, autostart: false, () => {
     given = cases[each(0..cases.size)]
     for (name, text) in given.files { write_file("./{name}", "{text}\n") }

@@ -58,6 +58,14 @@ test "a shot counts for all its frames, though its pieces are joined or overlap"
   expect moved("a:1-50 a:51-100 b:1-60", "b:1-60 a") == "2>0"
 }
 
+test "a piece that's put beside another with its frames has moved" {
+  expect moved("a b c a:1-60", "b c a a:1-60") == "0>2"
+  expect moved("a b c a:1-30 a:61-90", "b c a a:1-30 a:61-90") == "0>2"
+  expect moved("a b c a:1-20 a:81-100", "b c a a:1-20 a:81-100") == "0>2"
+  expect moved("a b:1-200 a", "a a b:1-200") == "2>1"
+  expect moved("a:1-50 a:41-70 a:51-90", "a:1-50 a:51-90 a:41-70") == "1>2"
+}
+
 type Shot = a | b | c
 type Small = Int where 0 <= it <= 9
 
