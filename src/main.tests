@@ -757,6 +757,26 @@ test "shuffling the edit changes nobody's work" (drawn: Episode, ranks: [u8; 6])
   })
 }
 
+test "after a shuffle, the pieces that neither report lists are in their old order" (
+  drawn: Episode,
+  ranks: [u8; 6],
+) with scenarios {
+  scenarios.run(main, autostart: false, () => {
+    places = List.filled_by(drawn.cut.size, at => at)
+    cut = places.sorted_by(at => (ranks[at], -at)).map(at => drawn.cut[at])
+    for options in ["", "--changes"] {
+      listed = cells_under(report_since(Episode { ..drawn, cut }, drawn, options), "MOVED")
+      [before, after] = [(0, drawn.cut[..]), (1, cut[..])].map(((column, clips)) => {
+        places
+          .filter(at => not listed.any(cells => number(cells[column]) == at + 1))
+          .map(at => (drawn.in_edit(clips[at].name, clips[at].first), clips[at].extra))
+      }) else panic("two edits")
+
+      expect after == before
+    }
+  })
+}
+
 const changes_since = "--previous old.csv --changes"
 
 fn previous_edit(rows: Str) { write_file("old.csv", "shot,first,last\n{rows}") }

@@ -222,6 +222,69 @@ test "shots and their flashbacks are shuffled, and each is traced to its own pla
   expect unlisted.filter(piece => piece.span.count() == 100).map(piece => piece.shot).is_sorted()
 }
 
+// A piece as each edit has it, if it does, and its rank in the latest one.
+data History { was: Piece?, now: Piece?, rank: Small }
+
+// Only the pieces that are kept can overlap. Each of the others is a shot of its own.
+type Fate = kept(Shot) | trimmed(Small) | dropped | added
+
+fn history_of(fate: Fate, name: Str, span: Span, rank: Small) -> History {
+  piece = Piece(if fate is :kept(shot) { shot.name } else { name }, span)
+  match fate {
+    :kept(_) => History { was: piece, now: piece, rank }
+    :trimmed(count) => History { was: Piece(name, span.widened(count)), now: piece, rank }
+    :dropped => History { was: piece, now: none, rank }
+    :added => History { was: none, now: piece, rank }
+  }
+}
+
+// Returns the most frames that any choice of the `latest` pieces has in the `earlier` order.
+fn most_in_order(earlier: [History], latest: [History]) -> Int {
+  first = latest.first() else return 0
+  without = most_in_order(earlier, latest[1..])
+  at = earlier.find_where(each => each.was == first.was) else return without
+  max(without, first.frames() + most_in_order(earlier[at + 1..], latest[1..]))
+}
+
+// How many frames the piece has in both edits.
+fn History.frames(self) -> Int {
+  if @was is not none and @now is some(piece) { piece.span.count() } else { 0 }
+}
+
+// Returns the old form of each piece that's in both edits, unless its index is `listed`.
+fn unlisted(edit_order: [History], listed: [Int]) -> List<Piece?> {
+  List
+    .filled_by(edit_order.size, at => at)
+    .filter(at => edit_order[at].frames() > 0 and not listed.has(at))
+    .map(at => edit_order[at].was)
+}
+
+test "reordering overlapping pieces moves the fewest frames, whatever becomes of other shots" (
+  drawn: [(Shot, Small, Small, Small); 6],
+  others: [(Fate, Small, Small, Small)?; 3],
+) {
+  // With few frames to choose from, identical pieces are common.
+  limit = each(2, 10)
+  var all = drawn.map(((shot, first, extra, rank)) => {
+    span = Span { first: first % limit, last: first % limit + extra % limit }
+    history_of(:kept(shot), "", span, rank)
+  })
+
+  for at, other in others {
+    (fate, last, place, rank) = other else continue
+    all.insert(min(place, all.size), history_of(fate, "{at}", Span { first: 0, last }, rank))
+  }
+
+  earlier = all.filter(each => each.was is not none)
+  latest = all.filter(each => each.now is not none).sorted_by(each => each.rank)
+  found = moves(earlier.filter_map(each => each.was), latest.filter_map(each => each.now))
+  for each in found { expect earlier[each.was].was == latest[each.now].was }
+  expect unlisted(latest, found.map(each => each.now))
+    == unlisted(earlier, found.map(each => each.was))
+  expect found.sum(each => latest[each.now].frames())
+    == latest.sum(each => each.frames()) - most_in_order(earlier, latest)
+}
+
 test "extending pieces, and adding flashbacks and new shots, moves nothing" (
   drawn: List<(Shot, Small, Small, Small)>,
   added: List<(Small, Small, Small)>,
