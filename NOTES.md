@@ -30,6 +30,8 @@
 15. No frame that awaits a retake counts as Finished in that department, and nobody there is told
     that it's "already finished".
 16. No row disappears behind a ditto mark.
+17. When a recut only reorders pieces, those that aren't listed as moved are in their old order, in
+    both reports.
 
 ## Other rules
 - The edit and the tracker are CSV, with English or French headings. An EDL or timecodes have to be
@@ -79,9 +81,13 @@
 - New work is given in the source shot's name and numbers, with the edit's in a note. Scheduled,
   stopped and wasted frames are given as their tracker row has them.
 - The pieces listed as moved are those with the fewest frames that explain the new order. So if a
-  long shot jumps over a short one, the short one is listed. A piece that only repeats frames which
-  are still in place, or which moved with a longer piece, is reused, and not moved.
-- A moved piece's old place is the one that gives it the most frames, of those that no other has.
+  long shot jumps over a short one, the short one is listed.
+- Pieces that overlap, directly or through others, are judged as a group. If both edits have the
+  same pieces in a group, each stays or moves whole, flashbacks included, and comes from an identical
+  old piece. That holds whatever has become of other shots, or of the shot's other groups.
+- In any other group, a piece that only repeats frames which are still in place, or which moved with
+  a longer piece, is reused, and not moved. A moved piece's old place is the one that gives it the
+  most frames, of those that no other has.
 - A piece that's only partly in its old place has moved if at least as many of its frames have left
   their place as have kept it. So extending it by a few frames neither hides a move nor makes one.
 - In the usual report, a piece has "merely moved" if none of its frames is new work in any

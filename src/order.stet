@@ -6,7 +6,7 @@ import ./frames { FrameSet, Span }
 pub data Move { now: Int, was: Int }
 
 // Frames that a piece of the latest edit shares with a piece of the earlier order.
-data Match { now: Int, was: Int, span: Span }
+data Match { now: Int, was: Int, span: Span, is_intact: Bool }
 
 // Where those frames began and ended in the earlier order.
 fn Match.start(self) -> (Int, Int) { (@was, @span.first) }
@@ -30,6 +30,43 @@ pub spec fn share_frames(earlier: [Piece], was: Int, cut: [Piece], now: Int) -> 
     and cut[now].span.first <= earlier[was].span.last
 }
 
+// What a piece shows, whatever its edit calls it.
+data Footage { shot: Text, span: Span }
+
+fn Footage.of(piece: Piece) -> Footage { Footage { shot: piece.shot, span: piece.span } }
+
+// Gathers the footage that overlaps, directly or through other footage.
+fn overlapping_groups(all: [Footage]) -> List<List<Footage>> {
+  var groups = List<List<Footage>>(), reached = 0
+  for each in all.sorted_by(each => (each.shot[..], each.span.first)) {
+    if edit groups.last() is some(group)
+        and group[0].shot == each.shot
+        and each.span.first <= reached {
+      group.push(each)
+      reached = max(reached, each.span.last)
+    } else {
+      groups.push([each])
+      reached = each.span.last
+    }
+  }
+
+  groups
+}
+
+// A group of pieces is intact if both edits have each of them equally often. Nothing in it has been
+// trimmed, split, joined or repeated, so each piece can only have come from an identical one.
+fn intact_footage(earlier: [Piece], cut: [Piece]) -> Set<Footage> {
+  var gained = Map<Footage, Int>()
+  for piece in earlier { gained.get_or_insert(Footage.of(piece), 0) -= 1 }
+  for piece in cut { gained.get_or_insert(Footage.of(piece), 0) += 1 }
+  var intact = Set<Footage>()
+  for group in overlapping_groups(gained.keys()) {
+    if group.all(each => gained[each] == 0) { intact.extend(group) }
+  }
+
+  intact
+}
+
 // Returns the matches of each piece of `cut`.
 fn matches_of(earlier: [Piece], cut: [Piece]) -> List<List<Match>> {
   claim every choices in result {
@@ -37,9 +74,13 @@ fn matches_of(earlier: [Piece], cut: [Piece]) -> List<List<Match>> {
   }
 
   places = List.filled_by(earlier.size, at => at).group_by(at => earlier[at].shot)
+  intact = intact_footage(earlier, cut)
   List.filled_by(cut.size, now => {
+    is_intact = intact.has(Footage.of(cut[now]))
     (places.get(cut[now].shot) else []).filter_map(was => {
-      Match { now, was, span: try earlier[was].span.shared_with(cut[now].span) }
+      span = try earlier[was].span.shared_with(cut[now].span)
+      if is_intact and earlier[was].span != cut[now].span { return none }
+      Match { now, was, span, is_intact }
     })
   })
 }
@@ -119,9 +160,11 @@ fn longest_run(matches: [List<Match>]) -> List<Match> {
 }
 
 // Returns the frames of a match that lie between its neighbors in `run`. They may overlap those, as
-// split pieces can.
+// split pieces can. But an intact piece is only in place if it's in the run.
 fn part_in_place(run: [Match], found: Match) -> Span? {
-  before = run.get(run.partition_point(each => each.now < found.now) - 1) else found
+  at = run.partition_point(each => each.now < found.now)
+  if found.is_intact and run.get(at) != found { return none }
+  before = run.get(at - 1) else found
   after = run.get(run.partition_point(each => each.now <= found.now)) else found
   start = max(found.start(), before.start())
   end = min(found.end(), after.end())
