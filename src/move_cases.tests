@@ -196,4 +196,72 @@ const beside_its_shot = Case {
     """,
 }
 
-pub const cases: List<Case> = [beside_its_flashback, fewest_frames, beside_its_shot]
+// A shot is trimmed, and its flashback is shown once more.
+const trimmed_and_repeated = Case {
+  command: "edit.csv tracker.csv --previous previous.csv",
+  files: [
+    ("edit.csv", "shot,first,last\na,71,100\nb,1,20\na,1,60\nc,1,100\na,1,60"),
+    ("tracker.csv", all_finished("a b")),
+    ("previous.csv", "shot,first,last\na,1,100\nb,1,20\na,1,60"),
+  ],
+  report: """
+    The edit has 5 pieces and runs for 270 frames. Each piece may keep 8 spare frames at each end.
+
+    FRAMES BY DEPARTMENT
+      Department  Needed  Finished  New  Scheduled  To stop  Wasted
+      layout         210       110  100          0        0      72
+      animation      210       110  100          0        0      72
+      color          210       110  100          0        0      72
+
+    FRAMES BY ARTIST
+      Department  Artist        New  Scheduled  To stop  Wasted
+      layout      Ana             0          0        0      72
+      layout      (unassigned)  100          0        0       0
+      animation   Ana             0          0        0      72
+      animation   (unassigned)  100          0        0       0
+      color       Ana             0          0        0      72
+      color       (unassigned)  100          0        0       0
+
+    CANCELED SHOTS
+      none
+
+    SHOTS THAT THE TRACKER LACKS
+      Shot  Note
+      c
+
+    NEW WORK
+      Department  Artist        Shot  Frames  Count  Note
+      layout      (unassigned)  c     1-100     100  not started
+      animation   (unassigned)  c     1-100     100  not started
+      color       (unassigned)  c     1-100     100  not started
+
+    OWED, AND ALREADY SCHEDULED
+      none
+
+    NO LONGER NEEDED: STOP
+      none
+
+    FINISHED, BUT WASTED
+      Department  Artist  Shot  Frames  Count  Note
+      layout      Ana     b     29-100     72  not in the edit
+      animation   Ana     b     29-100     72  not in the edit
+      color       Ana     b     29-100     72  not in the edit
+
+    MOVED, COMPARED WITH THE PREVIOUS EDIT
+      none
+
+    REUSED, AND COUNTED ONCE
+      Piece  Shot  Frames  Count
+          5  a     1-60       60
+
+    PAIRED THROUGH LINKS
+      none
+    """,
+}
+
+pub const cases: List<Case> = [
+  beside_its_flashback,
+  fewest_frames,
+  beside_its_shot,
+  trimmed_and_repeated,
+]
