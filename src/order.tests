@@ -66,6 +66,12 @@ test "a piece that's put beside another with its frames has moved" {
   expect moved("a:1-50 a:41-70 a:51-90", "a:1-50 a:51-90 a:41-70") == "1>2"
 }
 
+test "a glimpse in a shot's old place doesn't hide its move" {
+  expect moved("a b c", "a:1-10 b c a") == "0>3"
+  expect moved("a b c", "a:1-10 b c a a") == "0>3"
+  expect moved("a b:1-200", "a:41-100 a:1-40 b:1-200 a:1-40") == "0>1"
+}
+
 type Shot = a | b | c
 type Small = Int where 0 <= it <= 9
 
@@ -302,6 +308,53 @@ test "extending pieces, and adding flashbacks and new shots, moves nothing" (
   }
 
   expect moves(earlier, cut).is_empty()
+}
+
+// An old piece, and how many of its frames are trimmed at each end.
+data Trim { shot: Shot, first: Small, extra: Small, head: Small, tail: Small }
+
+fn Trim.now(self) -> Piece {
+  Piece(@shot.name, Span { first: @first, last: @first + @extra })
+}
+
+fn Trim.was(self) -> Piece {
+  Piece(@shot.name, Span { first: @first - @head, last: @first + @extra + @tail })
+}
+
+// An added piece repeats part of a range that's still shown, or with no `source`, is a new shot.
+data Addition { source: u8?, head: Small, tail: Small, place: u8 }
+
+fn with_additions(kept: [Piece], added: [Addition]) -> List<Piece> {
+  shown = Shot.all.flat_map(shot => {
+    own = kept.filter(piece => piece.shot == shot.name).map(piece => piece.span)
+    FrameSet.of(own).spans.map(span => Piece(shot.name, span))
+  })
+
+  var cut = copy kept
+  for each in added {
+    source = each.source.map(at => shown[Int(at) % shown.size]) else pieces("new")[0]
+    first = min(source.span.first + each.head, source.span.last)
+    span = Span { first, last: max(first, source.span.last - each.tail) }
+    cut.insert(Int(each.place) % (cut.size + 1), Piece(source.name, span))
+  }
+
+  cut
+}
+
+type Trims = List<Trim> where 1 <= it.size <= 12
+type Additions = List<Addition> where it.size <= 8
+
+test "trimming pieces, and adding flashbacks and new shots, moves nothing" (
+  drawn: Trims,
+  added: Additions,
+) {
+  earlier = drawn.map(each => each.was())
+  cut = with_additions(drawn.map(each => each.now()), added)
+  expect moves(earlier, cut).is_empty()
+
+  // That doesn't change if a shot is dropped, and two others swap places elsewhere.
+  expect moves(earlier + pieces("dropped x y:1-9"), cut + pieces("y:1-9 x"))
+    == [Move { now: cut.size, was: earlier.size + 2 }]
 }
 
 test "frames are repeats from their second showing on" {
