@@ -90,6 +90,10 @@
   most frames, of those that no other has.
 - A piece that's only partly in its old place has moved if at least as many of its frames have left
   their place as have kept it. So extending it by a few frames neither hides a move nor makes one.
+- Nothing has moved if the old pieces remain in order, whole or trimmed, and each added piece is a
+  new shot or repeats frames that they still show. Pieces whose frames have all gone don't count, nor
+  do frames that the old edit lacked. This is judged for each stretch of the edit that nothing has
+  moved into, out of or across, and that shares no old piece with the rest.
 - In the usual report, a piece has "merely moved" if none of its frames is new work in any
   department, counting its spare frames when they're owed. Some may still be scheduled.
 

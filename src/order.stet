@@ -1,4 +1,6 @@
 // Finds the pieces that have changed places or are shown again. Nothing here affects what's owed.
+part trims
+
 import ./episode { Piece, Work }
 import ./frames { FrameSet, Span }
 
@@ -124,10 +126,15 @@ fn offer(runs: [Run], new: Int, edit best: List<Int>) {
   best.insert(start, new)
 }
 
+// Returns the indexes of the earlier pieces that have a match, in order.
+fn surviving_in(matches: [List<Match>]) -> List<Int> {
+  Set.of(matches.flat_map(choices => choices.map(each => each.was))).keys().sorted()
+}
+
 // Returns the run with the most frames. Counting pieces instead would let a few short flashbacks
 // outweigh the scene that they come from.
 fn longest_run(matches: [List<Match>]) -> List<Match> {
-  surviving = Set.of(matches.flat_map(choices => choices.map(each => each.was))).keys().sorted()
+  surviving = surviving_in(matches)
 
   // `best` has the runs that are worth extending. Each ends later and is longer than the last.
   var runs = List<Run>(), best = List<Int>()
@@ -231,7 +238,8 @@ pub fn moves(earlier: [Piece], cut: [Piece]) -> List<Move> {
     }
   }
 
-  found.sorted_by(each => each.now)
+  explained = explained_by_trims(cut, matches, Set.of(found.map(each => each.now)))
+  found.filter(each => not explained.has(each.now)).sorted_by(each => each.now)
 }
 
 // Frames of the piece at index `now` that the edit has already shown.
