@@ -60,6 +60,26 @@ expect_line 'layout 1800000 1000000 200000 600000 240000 240000'
 "$PROGRAM" edit.csv tracker.csv --links links.csv --previous previous.csv --changes > report
 expect_line 'layout owed 1000000 200000 400000 800000'
 
+# Each of 5,000 shots moves next to its flashback. Each of 5,000 more is trimmed and gains one, which
+# is no move. None of the 20,000 links is used any longer.
+awk 'BEGIN {
+  print "shot,first,last" > "previous.csv"
+  print "shot,first,last" > "edit.csv"
+  for (i = 1; i <= 5000; i++) {
+    print "a" i ",1,100\nb" i ",1,200\na" i ",1,60" > "previous.csv"
+    print "b" i ",1,190\na" i ",1,100\na" i ",1,60" > "edit.csv"
+    print "c" i ",1,100\nd" i ",1,20\nc" i ",1,60" > "previous.csv"
+    print "c" i ",71,100\nd" i ",1,20\nc" i ",1,60\nc" i ",1,60" > "edit.csv"
+  }
+}'
+for option in '' --changes; do
+  "$PROGRAM" edit.csv tracker.csv --links links.csv --previous previous.csv $option \
+    > report 2> warnings
+  [ "$(grep -cE 'merely moved|has new' report)" = 5000 ]
+  [ "$(grep -cE ' a[0-9]+ +1-100 +b[0-9]+ +(merely moved|has new)' report)" = 5000 ]
+  [ "$(grep -c 'is in no edit' warnings)" = 20000 ]
+done
+
 # One shot is cut into 50,000 pieces, and tracked a frame at a time, backward.
 awk 'BEGIN {
   print "shot,first,last" > "edit.csv"
