@@ -231,6 +231,8 @@ pub fn moves(earlier: [Piece], cut: [Piece]) -> List<Move> {
     .sorted_by(choices => -FrameSet.of(choices.map(each => each.span)).count())
   var found = List<Move>()
   for choices in displaced {
+    invariant every each in found { share_frames(earlier, each.was, cut, each.now) }
+
     // A piece stays after all if others have accounted for the frames that left their place.
     has_moved = not stays(run, choices, taken)
     if take_place(earlier, choices, edit taken) is some(place) and has_moved {
