@@ -1,13 +1,9 @@
 # Notes
 
 ## Open questions
-- **Is a retake ever told to stop?** The owner says that it goes on, but rules 6 and 2 come first.
-  Its frames that are neither in the edit nor spare are stopped, as `not in the edit` or `shot
-  canceled`. If two retakes have a frame, the earlier row keeps it, and the later stops it as
-  `scheduled twice`, unless they have the same artist and shot name.
-- **Are frames wasted if they were sent back and then cut?** They're still listed under their
-  finished row in FINISHED, BUT WASTED, since the rule for waste stays as it was. That doesn't add
-  to Finished. A retake with no finished row wastes nothing.
+- **Should a shot be listed if it's moved next to its own flashback, and one of the two is trimmed
+  as well?** The owner's rule covers only the same pieces, and changes to unrelated shots. So it's
+  judged by the frames that have kept their place, as below, and may not be listed.
 
 ## Rules that must always hold
 1. Every frame in the edit is either finished or owed for each department, and never both.

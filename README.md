@@ -20,7 +20,8 @@ That prints [example/report.txt](example/report.txt). To ship it, `stet release 
 | `--changes` | Prints only what this recut changes, in place of the usual report. It needs `--previous`. |
 
 The tracker's order is only a guess at the old one. It lists false moves if the tracker isn't in
-running order, or if a shot is split around another. `--previous` is the cure.
+running order, or if a shot is split around another, and it knows nothing of flashbacks.
+`--previous` is the cure.
 
 It exits with 0 after a report, 1 for a file that it can't read or understand (it gives the line),
 2 for a wrong command line, and 3 if the report couldn't be written.
@@ -55,9 +56,9 @@ frames stand now. The report also has those sums by artist, the shots that the r
 back or adds, and the moves.
 
 ## The files
-They're CSV, with commas, semicolons or tabs, in UTF-8 or Windows-1252. The first row has the
-headings, in English or French and in any order. Other columns are ignored. A range includes both
-its first and its last frame.
+They're CSV, with commas, semicolons or tabs, in UTF-8 or Windows-1252. A file that mixes the two is
+refused. The first row has the headings, in English or French and in any order. Other columns are
+ignored. A range includes both its first and its last frame.
 
 Don't use a lone `"` as a ditto mark. A cell is refused if its opening quote is followed, after any
 spaces, by the separator or the line's end, and it's closed on a later line. Other quoted notes may
@@ -121,6 +122,17 @@ do other departments'.
 - It counts in the tracker's order like any row. So without `--previous`, a retake that's added at
   the top of the tracker can show a false move.
 
+## Limits
+- Moves are a best guess when a shot is joined around a cutaway, or cut away from at another frame.
+  A piece with none of its old frames is never listed as moved.
+- They're also a best guess when overlapping pieces are reordered, and those same pieces are trimmed,
+  extended, dropped or repeated too.
+- A retake under a name marked `other` goes to the old shot.
+- An unassigned row can keep frames ahead of an artist's. Where rows are equally near on one side,
+  their order decides who gets new work.
+- Whenever links have changed, `--changes` needs `--previous-links`.
+- A file that's cut short can pass, and one that's valid UTF-8 throughout is read as UTF-8.
+
 ## What's proved
 These rules hold for any run that reaches a report. The proofs begin with the rows that were read
 from the files, and end with the report's lines and its totals by department. Reading the files and
@@ -175,7 +187,7 @@ A frame is *finished* in a department if a finished row has it there, and no ret
 
 **Moves**
 - A piece that's listed as moved shares frames with the piece at its old place. That it really
-  moved, and that no move is missed, isn't proved: [REVIEWS.md](REVIEWS.md) has cases that go wrong.
+  moved, and that no move is missed, is only tested.
 - A piece counts as having no new work exactly when every department has a row for each frame that
   it needs. Giving it the note "merely moved" is only tested, here and with `--changes`.
 
@@ -200,14 +212,15 @@ A frame is *finished* in a department if a finished row has it there, and no ret
   canceled shots and reused frames are compared with a slow model, a frame at a time. So are the
   edit's names in the notes on new work, the note on a canceled name that the edit uses for another
   shot, and the note "merely moved".
-- Also on generated input: reading the tracker and stopping at a bad row, encodings, separators and
-  matching names, refusing circles of links and accepting other chains, which row keeps or stops a
-  frame that several have (beyond a retake's being scheduled first), and stopping duplicate work on
-  spare frames that aren't owed.
-- Which pieces moved, on generated edits. A shuffle of whole, split, overlapping or joined pieces
-  moves the fewest frames, though the tests miss the cases in REVIEWS.md. Shuffled shots and
-  flashbacks are traced to their own old places. An edit moves nothing if it only trims, only
-  renames, or only extends pieces and adds flashbacks.
+- Also on generated input: reading the tracker and stopping at a bad row, ditto marks, encodings,
+  separators and matching names, the warnings on links, refusing circles of links and accepting other
+  chains, which row keeps or stops a frame that several have (beyond a retake's being scheduled
+  first), and stopping duplicate work on spare frames that aren't owed.
+- Which pieces moved, on generated edits. A shuffle of the same pieces, however they overlap, lists
+  the fewest frames that leave the rest in their old order, each from an identical old piece. That's
+  also tried while other shots, of one piece each, are trimmed, dropped and added. A shuffle of split
+  or joined shots moves the fewest frames too. An edit moves nothing if it only renames, only trims
+  and drops, only trims and adds flashbacks, or only extends pieces and adds flashbacks.
 - On generated edits that each have their own links: the moves depend only on the drawings shown, an
   edit compared with itself has none, and the previous edit changes nothing else in the usual
   report. Also when a previous edit is refused for lack of its links.
