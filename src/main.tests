@@ -2,6 +2,13 @@
 import server/scenarios { CommandResult, read_file, run_command, write_file }
 import ./change_cases
 import ./change_model { Line, Recut, measures }
+import ./end_to_end/inputs {
+  finished_rows, linked, tracker_headings, with_files, with_previous, write_edit, write_links,
+  write_previous, write_previous_links,
+}
+import ./end_to_end/outputs {
+  cells_under, frames_in, joined_under, number, refusal, rows_under, unclear_name, unknown_name,
+}
 import ./episode { Department }
 import ./model { Entry, Episode, Fate, Name, Previous }
 import ./move_cases
@@ -14,41 +21,11 @@ const example_report: [u8] = embed "../example/report.txt"
 const example_previous: [u8] = embed "../example/previous.csv"
 const example_changes: [u8] = embed "../example/changes.txt"
 
-fn with_files(cut: Str, tracker: Str, scene: fn()) {
-  scenarios.run(main, autostart: false, () => {
-    write_file("edit.csv", "shot,first,last\n{cut}")
-    write_file("tracker.csv", "shot,department,artist,first,last,status\n{tracker}")
-    scene()
-  })
-}
-
-// Returns the cells of each row under one title.
-fn cells_under(printed: Str, title: Str) -> List<List<Text>> {
-  block = printed.split_text("\n\n").first_where(each => each.starts_with(title))
-    else panic("no such title")
-  block.lines()[2..].map(line => {
-    line.split_text("  ").filter(cell => not cell.is_blank()).map(cell => copy cell.trim())
-  })
-}
-
-// Returns the rows under one title, with single spaces between their cells.
-fn joined_under(printed: Str, title: Str) -> List<Text> {
-  cells_under(printed, title).map(cells => cells.join(" "))
-}
-
-// Runs the tool, and returns the rows under one title.
-fn rows_under(title: Str, options: Str = "") -> List<Text> {
-  result = run_command("edit.csv tracker.csv {options}")
-  expect result.exit_code == 0
-  joined_under(result.stdout, title)
-}
-
-fn refusal(message: Str) -> CommandResult {
-  CommandResult { exit_code: 1, stderr: "recut: {message}\n" }
-}
+// Runs `scene` on a machine that has the command, and no files yet.
+pub fn with_command(scene: fn()) { scenarios.run(main, autostart: false, scene) }
 
 test "the example's report" with scenarios {
-  scenarios.run(main, autostart: false, () => {
+  with_command(() => {
     write_file("edit.csv", example_edit)
     write_file("tracker.csv", example_tracker)
     write_file("links.csv", example_links)
@@ -199,8 +176,7 @@ test "ditto marks in a tracker don't lose a row" with scenarios {
 
 // Writes a tracker whose second row is in Windows-1252.
 fn tracker_before_windows_row(row: [u8]) {
-  headings = "shot,department,artist,first,last,status\n"
-  write_file("tracker.csv", concat([headings, row, "\na,color,Zo", [0xE9], ",1,100,wip\n"]))
+  write_file("tracker.csv", concat([tracker_headings, row, "\na,color,Zo", [0xE9], ",1,100,wip\n"]))
 }
 
 test "a tracker in two encodings is refused, though its UTF-8 has no French accent" with scenarios {
@@ -243,15 +219,9 @@ test "a character that nobody can see doesn't cancel a shot" with scenarios {
   })
 }
 
-fn link(rows: Str) {
-  write_file("links.csv", "shot,source,offset,elsewhere\n{rows}")
-}
-
-const linked = "--links links.csv --handles 0"
-
 test "a second links file is refused, and doesn't replace the first" with scenarios {
   with_files("b,1,20", "a,color,Ana,1,20,wip", () => {
-    link("b,a,0,")
+    write_links("b,a,0,")
     write_file("more.csv", "shot,source,offset\nd,c,0")
     result = run_command("edit.csv tracker.csv --links links.csv --links more.csv")
     expect result.exit_code == 2
@@ -261,7 +231,7 @@ test "a second links file is refused, and doesn't replace the first" with scenar
 
 test "a split shot isn't canceled while one piece of it remains" with scenarios {
   with_files("a2,1,30", "a,layout,Ana,1,60,done\na1,color,Bo,1,40,wip", () => {
-    link("a1,a,0,same\na2,a,40,")
+    write_links("a1,a,0,same\na2,a,40,")
     expect rows_under("CANCELED", linked).is_empty()
     expect rows_under("NEW", linked)[0] == "layout Ana a 61-70 10 extend the tail, for a2 21-30"
     expect rows_under("FINISHED", linked) == ["layout Ana a 1-40 40 not in the edit"]
@@ -272,7 +242,7 @@ test "a split shot isn't canceled while one piece of it remains" with scenarios 
 
 test "frames reused under another name are owed once" with scenarios {
   with_files("a,1,20\nb,1,20\na,1,20", "a,color,Ana,1,20,wip\nb,color,Bo,1,20,wip", () => {
-    link("b,a,10,same")
+    write_links("b,a,10,same")
     expect rows_under("FRAMES BY DEPARTMENT", linked)
       == ["layout 30 0 30 0 0 0", "animation 30 0 30 0 0 0", "color 30 0 0 30 10 0"]
     expect rows_under("OWED", linked)
@@ -283,10 +253,10 @@ test "frames reused under another name are owed once" with scenarios {
 
 test "a name that has passed to another shot doesn't bring its frames along" with scenarios {
   with_files("b,1,20", "a,layout,Ana,1,10,done\nb,layout,Bo,1,20,done", () => {
-    link("b,a,0,")
+    write_links("b,a,0,")
     expect run_command("edit.csv tracker.csv {linked}").stderr
       .starts_with("recut: links.csv:2: b is also")
-    link("b,a,0,other")
+    write_links("b,a,0,other")
     expect rows_under("NEW", linked)[0] == "layout Ana a 11-20 10 extend the tail, for b 11-20"
     expect rows_under("CANCELED", linked) == ["b (in the tracker; the edit's b is another shot)"]
   })
@@ -294,7 +264,7 @@ test "a name that has passed to another shot doesn't bring its frames along" wit
 
 test "a new shot can take an old name, by a link to an unused one" with scenarios {
   with_files("b,1,20\nc,1,20", "b,layout,Ana,1,20,done", () => {
-    link("c,b,0,\nb,b_new,0,other")
+    write_links("c,b,0,\nb,b_new,0,other")
     expect rows_under("FRAMES BY DEPARTMENT", linked)[0] == "layout 40 20 20 0 0 0"
     expect rows_under("NEW", linked)[0]
       == "layout (unassigned) b_new 1-20 20 not started, for b 1-20"
@@ -303,55 +273,47 @@ test "a new shot can take an old name, by a link to an unused one" with scenario
 
 test "a canceled shot is listed under the tracker's name for it" with scenarios {
   with_files("sh050,1,20", "sh040,color,Ana,1,20,done\nsh055,color,Bo,1,20,wip", () => {
-    link("sh055,sh050,0,same\nsh050,sh040,0,other")
+    write_links("sh055,sh050,0,same\nsh050,sh040,0,other")
     expect rows_under("CANCELED", linked) == ["sh055"]
   })
 }
 
 test "a move is listed, and changes no work" with scenarios {
-  tracker = ["layout", "animation", "color"]
-    .map(step => "a,{step},Ana,1,50,done\nb,{step},Ana,1,20,done\nc,{step},Ana,1,9,done\n")
-    .join("")
+  tracker = by_department(finished_rows("a:50 b:20 c:9"))
   with_files("a,1,50\nb,1,20\nc,1,10", tracker, () => {
     in_order = run_command("edit.csv tracker.csv").stdout
     expect rows_under("MOVED").is_empty()
-    write_file("edit.csv", "shot,first,last\nc,1,10\nb,1,20\na,1,50")
+    write_edit("c,1,10\nb,1,20\na,1,50")
     expect run_command("edit.csv tracker.csv").stdout.cut_text("MOVED").0
       == in_order.cut_text("MOVED").0
     expect rows_under("MOVED, COMPARED WITH THE TRACKER")
       == ["3 1 c 1-10 (the start) has new work too", "2 2 b 1-20 c merely moved"]
-    write_file("old.csv", "shot,first,last\nc,1,9\na,1,50\nb,1,20")
+    write_previous("c,1,9\na,1,50\nb,1,20")
     expect rows_under("MOVED, COMPARED WITH THE PREVIOUS", "--previous old.csv")
       == ["3 2 b 1-20 c merely moved"]
   })
 }
 
-const three_shots = [("s010", 40), ("s020", 30), ("s030", 20)]
-  .flat_map(((shot, last)) => {
-    ["layout,Ana", "animation,Bo", "color,Cy"].map(who => "{shot},{who},1,{last},finished\n")
-  })
-  .join("")
+const three_shots = finished_rows("s010:40 s020:30 s030:20")
+
+// Puts each department's rows together, so that the tracker comes back to every shot.
+fn by_department(rows: Str) -> Text {
+  Department.all.flat_map(each => rows.lines().filter(row => row.contains(each.name))).join("\n")
+}
 
 // The tracker's s030 has gone to the front, and all three shots have been renumbered.
 fn with_renumbering(scene: fn()) {
   with_files("s010,1,20\ns020,1,40\ns030,1,30", three_shots, () => {
-    link("s010,s030,0,other\ns020,s010,0,other\ns030,s020,0,other")
+    write_links("s010,s030,0,other\ns020,s010,0,other\ns030,s020,0,other")
     scene()
   })
-}
-
-fn unclear_name(place: Str, name: Str) -> CommandResult {
-  refusal(
-    "{place}: {name} has a link marked other, so it's unclear what it means here. "
-      + "Give this edit's links with --previous-links: only headings, if it uses the tracker's names"
-  )
 }
 
 test "a renumbered name in the previous edit isn't guessed at" with scenarios {
   with_renumbering(() => {
     expect run_command("edit.csv tracker.csv --links links.csv --previous edit.csv")
       == unclear_name("edit.csv:2", "s010")
-    write_file("old.csv", "shot,first,last\ns005,1,9\n\ns030,1,20\ns010,1,40")
+    write_previous("s005,1,9\n\ns030,1,20\ns010,1,40")
     expect run_command("edit.csv tracker.csv --links links.csv --previous old.csv")
       == unclear_name("old.csv:4", "s030")
   })
@@ -364,17 +326,11 @@ test "a renumbered edit hasn't moved since itself" with scenarios {
   })
 }
 
-const with_previous = "--previous old.csv --previous-links old-links.csv"
-
-fn link_previous(rows: Str) {
-  write_file("old-links.csv", "shot,source,offset,elsewhere\n{rows}")
-}
-
 test "a move is found between two renumberings" with scenarios {
   with_files("s010,1001,1020\ns020,1,30\ns030,1,40", three_shots, () => {
-    link("s010,s030,-1000,other\ns030,s010,0,other")
-    write_file("old.csv", "shot,first,last\ns010,1,20\ns020,1,40\ns030,1,30")
-    link_previous("s010,s030,0,other\ns020,s010,0,other\ns030,s020,0,other")
+    write_links("s010,s030,-1000,other\ns030,s010,0,other")
+    write_previous("s010,1,20\ns020,1,40\ns030,1,30")
+    write_previous_links("s010,s030,0,other\ns020,s010,0,other\ns030,s020,0,other")
     expect rows_under("MOVED", "--links links.csv {with_previous}")
       == ["3 2 s020 1-30 s010 merely moved"]
   })
@@ -382,8 +338,8 @@ test "a move is found between two renumberings" with scenarios {
 
 test "previous links with only their headings mean the tracker's names" with scenarios {
   with_renumbering(() => {
-    write_file("old.csv", "shot,first,last\ns010,1,40\ns020,1,30\ns030,1,20")
-    link_previous("")
+    write_previous("s010,1,40\ns020,1,30\ns030,1,20")
+    write_previous_links("")
     expect rows_under("MOVED", "--links links.csv {with_previous}")
       == ["3 1 s010 1-20 (the start) merely moved"]
   })
@@ -392,20 +348,22 @@ test "previous links with only their headings mean the tracker's names" with sce
 test "a previous link's source goes on through today's links, unless they say other"
     with scenarios {
   with_files("s030,11,20\ns010,1,40", three_shots, () => {
-    write_file("old.csv", "shot,first,last\ns010,1,40\ny,1001,1010")
-    link_previous("y,x,-1000,")
-    link("x,s030,10,same")
+    write_previous("s010,1,40\ny,1001,1010")
+    write_previous_links("y,x,-1000,")
+    write_links("x,s030,10,same")
     expect rows_under("MOVED", "--links links.csv {with_previous}")
       == ["2 1 s030 11-20 (the start) merely moved"]
-    link("x,s030,10,other")
+    write_links("x,s030,10,other")
     expect rows_under("MOVED", "--links links.csv {with_previous}").is_empty()
   })
 }
 
 test "previous links are refused as the links are, and need a previous edit" with scenarios {
   with_files("s010,1,40", three_shots, () => {
-    write_file("old.csv", "shot,first,last\ns010,1,40")
-    link_previous("x,s010,0,\n" + each("x,s020,0,", "s020,s010,0,", "y,y,1,same", "y,s010,one,"))
+    write_previous("s010,1,40")
+    write_previous_links(
+      "x,s010,0,\n" + each("x,s020,0,", "s020,s010,0,", "y,y,1,same", "y,s010,one,")
+    )
     result = run_command("edit.csv tracker.csv {with_previous}")
     expect result.exit_code == 1 and result.stderr.starts_with("recut: old-links.csv:3: ")
     expect result == run_command("edit.csv tracker.csv --links old-links.csv")
@@ -417,8 +375,8 @@ test "previous links are refused as the links are, and need a previous edit" wit
 }
 
 test "a canceled name that the edit gives to another shot says so" with scenarios {
-  with_files("s020,1,40\ns030,1,30", three_shots + "s040,layout,Ana,1,10,planned", () => {
-    link("s020,s010,0,other\ns030,s020,0,other")
+  with_files("s020,1,40\ns030,1,30", three_shots + "\ns040,layout,Ana,1,10,planned", () => {
+    write_links("s020,s010,0,other\ns030,s020,0,other")
     expect rows_under("CANCELED", "--links links.csv")
       == ["s030 (in the tracker; the edit's s030 is another shot)", "s040"]
     expect rows_under("NO LONGER", "--links links.csv") == ["layout Ana s040 1-10 10 shot canceled"]
@@ -428,17 +386,15 @@ test "a canceled name that the edit gives to another shot says so" with scenario
 
 test "a shot that's tracked under a linked name has its place in the old order" with scenarios {
   with_files("c,1,10\na,1,50", "a,layout,Ana,1,50,done\nc,layout,Bo,1,10,done", () => {
-    link("c,b,10,same")
+    write_links("c,b,10,same")
     expect rows_under("MOVED", linked) == ["2 1 c 1-10 (the start) has new work too"]
   })
 }
 
 test "a piece whose spare frames are new work hasn't merely moved" with scenarios {
-  tracker = Department.all
-    .map(step => "a,{step.name},Ana,1,60,done\nb,{step.name},Ana,1,20,done\n")
-    .join("")
+  tracker = by_department(finished_rows("a:60 b:20"))
   with_files("c,1,10\na,5,50", tracker, () => {
-    link("c,b,10,")
+    write_links("c,b,10,")
     options = "--links links.csv --handles 2"
     expect rows_under("MOVED", options) == ["2 1 c 1-10 (the start) merely moved"]
     expect rows_under("MOVED", "{options} --owe-handles")
@@ -455,23 +411,13 @@ test "a split with no link isn't paired, but is pointed out" with scenarios {
   })
 }
 
-fn unknown_name(line: Int, name: Str) -> Text {
-  "recut: links.csv:{line}: {name} is in no edit and not in the tracker: is it spelled right?\n"
-}
-
-fn finished_rows(shots: Str) -> Text {
-  shots.words()
-    .map(shot => Department.all.map(step => "{shot},{step.name},Ana,1,100,finished\n").join(""))
-    .join("")
-}
-
 test "a link with a mistyped shot is warned of, and the report stands" with scenarios {
   with_files("", finished_rows("s010 s020 s030"), () => {
     write_file(
       "edit.csv",
       "shot,first,last,note\ns010,1,100,\"nuit,\npluie\"\ns020,1,100,\"\"\"\"\n",
     )
-    link("s20,s030,0,other")
+    write_links("s20,s030,0,other")
     expect run_command("edit.csv tracker.csv --links links.csv") == CommandResult {
       stdout: run_command("edit.csv tracker.csv").stdout,
       stderr: unknown_name(2, "s20"),
@@ -482,8 +428,8 @@ test "a link with a mistyped shot is warned of, and the report stands" with scen
 }
 
 test "a mistyped source is warned of if its link is marked same" with scenarios {
-  with_files("a,1,50\nb,1,50\nd,1,100", finished_rows("a c") + "b,color,Bo,1,50,ongoing", () => {
-    link("d,c,0,\nb,aa,50,same")
+  with_files("a,1,50\nb,1,50\nd,1,100", finished_rows("a c") + "\nb,color,Bo,1,50,ongoing", () => {
+    write_links("d,c,0,\nb,aa,50,same")
     expect run_command("edit.csv tracker.csv --links links.csv").stderr == unknown_name(3, "aa")
     expect rows_under("PAIRED", "--links links.csv") == ["b 1-50 aa 51-100", "d 1-100 c 1-100"]
   })
@@ -491,7 +437,7 @@ test "a mistyped source is warned of if its link is marked same" with scenarios 
 
 test "a name is known whatever its case, and is warned of once, safely" with scenarios {
   with_files("Nuit,1,50", "", () => {
-    link("x,X,0,same\nNUIT,new,0,other\n\ny,z\u{1b},0,same")
+    write_links("x,X,0,same\nNUIT,new,0,other\n\ny,z\u{1b},0,same")
     expect run_command("edit.csv tracker.csv --links links.csv").stderr
       == unknown_name(2, "x") + unknown_name(5, "y") + unknown_name(5, `z\x1b`)
   })
@@ -519,14 +465,6 @@ fn report_for(drawn: Episode, options: Str = "") -> Text {
   previous: List<Name> = if options.contains("--previous") { names_in_previous_edit() } else { [] }
   expect result.stderr == warnings_for(drawn, previous) and result.exit_code == 0
   result.stdout
-}
-
-fn number(cell: Str) -> Int { cell.to_int() else panic("not a number") }
-
-// Reads a printed range, such as "7", "7-9" or "-2 to 0".
-fn frames_in(cell: Str) -> List<Int> {
-  (first, last) = cell.cut_text(if cell.starts_with("-") { " to " } else { "-" })
-  List.filled_by(number(last else first) - number(first) + 1, at => number(first) + at)
 }
 
 const listings: List<(Fate, Text)> = [
@@ -560,7 +498,7 @@ fn expect_department_totals(printed: Str, entries: [Entry]) {
     "{department.name} {needed} {counts.join(" ")}"
   })
 
-  expect cells_under(printed, "FRAMES BY DEPARTMENT").map(cells => cells.join(" ")) == expected
+  expect joined_under(printed, "FRAMES BY DEPARTMENT") == expected
 }
 
 // An artist's totals are the sums of that artist's lines.
@@ -572,12 +510,12 @@ fn expect_artist_totals(printed: Str) {
     }
   }
 
-  expect cells_under(printed, "FRAMES BY ARTIST").map(cells => cells.join(" ")).sorted()
+  expect joined_under(printed, "FRAMES BY ARTIST").sorted()
     == sums.map((who, counts) => "{who} {counts.map(count => "{count}").join(" ")}").sorted()
 }
 
 test "the printed report agrees with following each frame's links" (drawn: Episode) with scenarios {
-  scenarios.run(main, autostart: false, () => {
+  with_command(() => {
     printed = report_for(drawn)
     entries = drawn.entries()
     expect entries_in(printed).map(each => each.text()).sorted()
@@ -593,7 +531,7 @@ test "the printed report agrees with following each frame's links" (drawn: Episo
 }
 
 test "nobody is told both to go on with a frame and to stop it" (drawn: Episode) with scenarios {
-  scenarios.run(main, autostart: false, () => {
+  with_command(() => {
     entries = entries_in(report_for(drawn)).map(each => Entry { ..each, note: "" })
     for entry in entries.filter(each => each.fate is :scheduled) {
       expect not entries.has(Entry { ..entry, fate: :stop })
@@ -603,7 +541,7 @@ test "nobody is told both to go on with a frame and to stop it" (drawn: Episode)
 
 test "a retake has the new work, waste, canceled shots and moves of an ongoing row" (drawn: Episode)
     with scenarios {
-  scenarios.run(main, autostart: false, () => {
+  with_command(() => {
     printed = report_for(drawn)
     write_file("tracker.csv", drawn.tracker_file().replace("retake", "ongoing"))
     ongoing = run_command("edit.csv tracker.csv --links links.csv {drawn.options()}").stdout
@@ -614,14 +552,14 @@ test "a retake has the new work, waste, canceled shots and moves of an ongoing r
 }
 
 test "no name in the edit stands alone in the canceled shots" (drawn: Episode) with scenarios {
-  scenarios.run(main, autostart: false, () => {
-    lines = cells_under(report_for(drawn), "CANCELED").map(cells => cells.join(" "))
+  with_command(() => {
+    lines = joined_under(report_for(drawn), "CANCELED")
     expect not drawn.cut.any(clip => lines.has(clip.name.name))
   })
 }
 
 test "new work says what the edit calls its frames" (drawn: Episode) with scenarios {
-  scenarios.run(main, autostart: false, () => {
+  with_command(() => {
     for cells in cells_under(report_for(drawn), "NEW") {
       var noted = Set<Text>()
       if cells[5].cut_text(", for ").1 is some(places) {
@@ -638,7 +576,7 @@ test "new work says what the edit calls its frames" (drawn: Episode) with scenar
 }
 
 test "a piece has merely moved only if it has no new work" (drawn: Episode) with scenarios {
-  scenarios.run(main, autostart: false, () => {
+  with_command(() => {
     alike = drawn.tracked_alike()
     for cells in cells_under(report_for(alike), "MOVED") {
       [_, now, name, frames, follows, note] = cells else panic("six cells")
@@ -656,9 +594,9 @@ test "a piece has merely moved only if it has no new work" (drawn: Episode) with
 }
 
 test "renaming and renumbering shots moves nothing" (drawn: Episode) with scenarios {
-  scenarios.run(main, autostart: false, () => {
+  with_command(() => {
     write_file("old.csv", drawn.previous_file())
-    link_previous("")
+    write_previous_links("")
     expect cells_under(report_for(drawn, with_previous), "MOVED").is_empty()
   })
 }
@@ -676,7 +614,7 @@ test "a link's unknown names are warned of after either report" (
   links: [model.Link?; 4],
   previous_links: [model.Link?; 4],
 ) with scenarios {
-  scenarios.run(main, autostart: false, () => {
+  with_command(() => {
     drawn = Episode { cut: [clips[0]], rows: [row; 14], links, spare: 0, are_owed: false }
     earlier = drawn.as_of(Previous { cut: [clips[1]], links: previous_links })
     _ = report_for(drawn)
@@ -693,7 +631,7 @@ test "what moved depends on the drawings, whatever each edit calls them" (
   drawn: Episode,
   previous: Previous,
 ) with scenarios {
-  scenarios.run(main, autostart: false, () => {
+  with_command(() => {
     printed = report_since(drawn, drawn.as_of(previous))
     write_file("edit.csv", drawn.unlinked_file(drawn))
     write_file("old.csv", drawn.unlinked_file(drawn.as_of(previous)))
@@ -703,16 +641,14 @@ test "what moved depends on the drawings, whatever each edit calls them" (
 }
 
 test "an edit compared with itself has no moves" (drawn: Episode) with scenarios {
-  scenarios.run(main, autostart: false, () => {
-    expect places_moved(report_since(drawn, drawn)).is_empty()
-  })
+  with_command(() => { expect places_moved(report_since(drawn, drawn)).is_empty() })
 }
 
 test "the previous edit and its links change nothing but the moves" (
   drawn: Episode,
   previous: Previous,
 ) with scenarios {
-  scenarios.run(main, autostart: false, () => {
+  with_command(() => {
     printed = report_since(drawn, drawn.as_of(previous))
     alone = report_for(drawn)
     expect printed.cut_text("MOVED").0 == alone.cut_text("MOVED").0
@@ -724,7 +660,7 @@ test "a previous edit needs its links exactly when it has a renumbered name" (
   drawn: Episode,
   cut: model.Cut,
 ) with scenarios {
-  scenarios.run(main, autostart: false, () => {
+  with_command(() => {
     earlier = drawn.as_of(Previous { cut, links: [none; 4] })
     write_files(drawn)
     write_file("old.csv", earlier.edit_file())
@@ -742,10 +678,10 @@ test "a previous edit needs its links exactly when it has a renumbered name" (
 }
 
 test "shuffling the edit changes nobody's work" (drawn: Episode, ranks: [u8; 6]) with scenarios {
-  scenarios.run(main, autostart: false, () => {
+  with_command(() => {
     shuffle = List.filled_by(drawn.cut.size, at => at).sorted_by(at => (ranks[at], -at))
     write_file("old.csv", drawn.previous_file())
-    link_previous("")
+    write_previous_links("")
     before = report_for(drawn)
     after = report_for(Episode { ..drawn, cut: shuffle.map(at => drawn.cut[at]) }, with_previous)
     expect cells_under(after, "FRAMES BY DEP") == cells_under(before, "FRAMES BY DEP")
@@ -761,7 +697,7 @@ test "after a shuffle, the pieces that neither report lists are in their old ord
   drawn: Episode,
   ranks: [u8; 6],
 ) with scenarios {
-  scenarios.run(main, autostart: false, () => {
+  with_command(() => {
     places = List.filled_by(drawn.cut.size, at => at)
     cut = places.sorted_by(at => (ranks[at], -at)).map(at => drawn.cut[at])
     for options in ["", "--changes"] {
@@ -779,11 +715,9 @@ test "after a shuffle, the pieces that neither report lists are in their old ord
 
 const changes_since = "--previous old.csv --changes"
 
-fn previous_edit(rows: Str) { write_file("old.csv", "shot,first,last\n{rows}") }
-
 test "the owner's reports of changes, retakes and moves" with scenarios {
   cases = change_cases.cases + retake_cases.cases + move_cases.cases
-  scenarios.run(main, autostart: false, () => {
+  with_command(() => {
     given = cases[each(0..cases.size)]
     for (name, text) in given.files { write_file("./{name}", "{text}\n") }
     expect run_command(given.command) == CommandResult { stdout: "{given.report}\n" }
@@ -794,7 +728,7 @@ test "--changes needs a previous edit, and refuses what the usual report does" w
   with_renumbering(() => {
     expect run_command("edit.csv tracker.csv --changes")
       == CommandResult { exit_code: 2, stderr: "recut: --changes needs --previous (see --help)\n" }
-    previous_edit(each("", "s005,9,1", "s010,1,40"))
+    write_previous(each("", "s005,9,1", "s010,1,40"))
     command = "edit.csv tracker.csv --links links.csv --previous old.csv"
     expect run_command(command).exit_code == 1
     expect run_command("{command} --changes") == run_command(command)
@@ -804,9 +738,9 @@ test "--changes needs a previous edit, and refuses what the usual report does" w
 test "a shot that comes back is listed bare, under each of the tracker's names" with scenarios {
   tracker = "c,color,Ana,1,9,wip\nb,color,Ana,1,9,wip\na,color,Ana,1,9,wip\nz,color,Ana,1,9,wip"
   with_files("b,1,9\nd,1,9", tracker, () => {
-    link("b,a,0,other\nd,b,0,\nc,a,10,same")
-    previous_edit("z,1,9")
-    link_previous("")
+    write_links("b,a,0,other\nd,b,0,\nc,a,10,same")
+    write_previous("z,1,9")
+    write_previous_links("")
     options = "{linked} {with_previous} --changes"
     expect rows_under("SHOTS NO LONGER CANCELED", options) == ["c", "b", "a"]
     expect rows_under("NEWLY CANCELED", options) == ["z"]
@@ -815,8 +749,8 @@ test "a shot that comes back is listed bare, under each of the tracker's names" 
 
 test "an untracked shot isn't added or canceled by a new name or other frames" with scenarios {
   with_files("y,21,30", "", () => {
-    link("y,x,0,")
-    previous_edit("x,1,10")
+    write_links("y,x,0,")
+    write_previous("x,1,10")
     expect rows_under("ADDED SHOTS", "{linked} {changes_since}").is_empty()
     expect rows_under("NO LONGER OWED", "{linked} {changes_since}")[0]
       == "layout (unassigned) x 1-10 10 not in the edit"
@@ -825,8 +759,8 @@ test "an untracked shot isn't added or canceled by a new name or other frames" w
 
 test "a line that's cut in two keeps its note, with the edit's names for each part" with scenarios {
   with_files("b,101,140", "a,layout,Ana,1,10,done", () => {
-    link("b,a,-100,")
-    previous_edit("a,21,30")
+    write_links("b,a,-100,")
+    write_previous("a,21,30")
     expect rows_under("NEWLY OWED", "{linked} {changes_since}")[..2] == [
       "layout Ana a 11-20 10 extend the tail, for b 111-120",
       "layout Ana a 31-40 10 extend the tail, for b 131-140",
@@ -837,7 +771,7 @@ test "a line that's cut in two keeps its note, with the edit's names for each pa
 test "an artist's new work comes before scheduled work, and lines aren't joined" with scenarios {
   tracker = "a,layout,Ana,1,5,wip\na,layout,Ana,6,10,wip\nb,layout,Ana,1,5,done"
   with_files("a,1,10\nb,1,10", tracker, () => {
-    previous_edit("b,1,5")
+    write_previous("b,1,5")
     expect rows_under("NEWLY OWED", changes_since)[..3] == [
       "layout Ana b 6-10 5 extend the tail",
       "layout Ana a 1-5 5 ongoing",
@@ -848,7 +782,7 @@ test "an artist's new work comes before scheduled work, and lines aren't joined"
 
 test "a line that no longer holds is split by where its frames stand" with scenarios {
   with_files("a,11,20\na,41,50", "a,color,Ana,1,45,wip", () => {
-    previous_edit("a,1,2")
+    write_previous("a,1,2")
     expect rows_under("NO LONGER TO STOP", "--handles 2 --owe-handles {changes_since}") == [
       "color Ana a 9-10 2 spare",
       "color Ana a 11-20 10 in the edit",
@@ -860,9 +794,9 @@ test "a line that no longer holds is split by where its frames stand" with scena
 }
 
 test "a moved piece's note goes by what's newly owed, and not by the backlog" with scenarios {
-  tracker = Department.all.map(step => "b,{step.name},Ana,1,12,done\n").join("")
-  with_files("c,1,10\nb,1,12\nd,1,11\na,1,90", tracker + "d,color,Bo,1,20,wip", () => {
-    previous_edit("a,1,90\nd,1,10\nb,1,10\nc,1,10")
+  tracker = finished_rows("b:12") + "\nd,color,Bo,1,20,wip"
+  with_files("c,1,10\nb,1,12\nd,1,11\na,1,90", tracker, () => {
+    write_previous("a,1,90\nd,1,10\nb,1,10\nc,1,10")
     expect rows_under("MOVED", changes_since) == [
       "4 1 c 1-10 (the start) merely moved",
       "3 2 b 1-12 c merely moved",
@@ -893,7 +827,7 @@ test "the changes agree with comparing two usual reports a frame at a time" (
   drawn: Episode,
   previous: Previous,
 ) with scenarios {
-  scenarios.run(main, autostart: false, () => {
+  with_command(() => {
     earlier = drawn.as_of(previous)
     before = report_before(drawn, earlier)
     now = report_since(drawn, earlier)
@@ -921,7 +855,7 @@ test "the changes lead from Before to the usual report's totals" (
   drawn: Episode,
   previous: Previous,
 ) with scenarios {
-  scenarios.run(main, autostart: false, () => {
+  with_command(() => {
     usual = cells_under(report_for(drawn), "FRAMES BY DEPARTMENT").flat_map(cells => {
       [number(cells[3]) + number(cells[4]), number(cells[5]), number(cells[6])]
     })
@@ -937,7 +871,7 @@ test "moving, renaming, splitting and repeating frames changes no work" (
   splits: [model.Extra; 6],
   ranks: [u8; 18],
 ) with scenarios {
-  scenarios.run(main, autostart: false, () => {
+  with_command(() => {
     // The previous edit has the drawings' own names. It splits each piece, and repeats its head.
     var pieces = List<Text>()
     for at, clip in drawn.cut {
@@ -951,8 +885,8 @@ test "moving, renaming, splitting and repeating frames changes no work" (
     }
 
     shuffle = List.filled_by(pieces.size, at => at).sorted_by(at => ranks[at])
-    previous_edit(shuffle.map(at => pieces[at]).join(""))
-    link_previous("")
+    write_previous(shuffle.map(at => pieces[at]).join(""))
+    write_previous_links("")
     printed = report_for(drawn, "{with_previous} --changes")
     expect cells_under(printed, "CHANGES BY DEP").all(cells => cells[3] == "0" and cells[4] == "0")
     for block in printed.split_text("\n\n")[2..] {
@@ -964,7 +898,7 @@ test "moving, renaming, splitting and repeating frames changes no work" (
 test "artists' changes are in the usual order, whichever list has them" with scenarios {
   tracker = "a,color,Zoé,1,5,wip\nb,color,élodie,1,5,wip\nc,color,,1,5,wip\nd,color,Farid,1,5,wip"
   with_files("a,1,5\nc,1,5", tracker, () => {
-    previous_edit("b,1,5\nd,1,5")
+    write_previous("b,1,5\nd,1,5")
     expect rows_under("CHANGES BY ARTIST", changes_since)[2..] == [
       "color élodie owed 0 5",
       "color élodie to stop 5 0",

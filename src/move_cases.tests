@@ -1,22 +1,13 @@
 // Whole runs with pieces that overlap, as the owner gave them. Each text lacks its last newline.
 import ./change_cases { Case }
-import ./episode { Department }
-
-fn all_finished(shots: Str) -> Text {
-  var text = "shot,department,artist,first,last,status"
-  for shot in shots.words() {
-    for step in Department.all { text.add("\n{shot},{step.name},Ana,1,100,finished") }
-  }
-
-  text
-}
+import ./end_to_end/inputs { finished_rows, tracker_headings }
 
 // A shot moves next to its flashback, while another is trimmed and a third is added.
 const beside_its_flashback = Case {
   command: "edit.csv tracker.csv --previous previous.csv --changes",
   files: [
     ("edit.csv", "shot,first,last\nb,1,100\nc,1,100\na,1,100\na,1,60\nd,1,80\ne,1,10"),
-    ("tracker.csv", all_finished("a b c d")),
+    ("tracker.csv", tracker_headings + finished_rows("a b c d")),
     ("previous.csv", "shot,first,last\na,1,100\nb,1,100\nc,1,100\na,1,60\nd,1,100"),
   ],
   report: """
@@ -89,7 +80,7 @@ const fewest_frames = Case {
   command: "edit.csv tracker.csv --previous previous.csv",
   files: [
     ("edit.csv", "shot,first,last\nb,1,80\na,1,30\nb,1,40"),
-    ("tracker.csv", all_finished("a b")),
+    ("tracker.csv", tracker_headings + finished_rows("a b")),
     ("previous.csv", "shot,first,last\na,1,30\nb,1,40\nb,1,80"),
   ],
   report: """
@@ -150,7 +141,7 @@ const beside_its_shot = Case {
   command: "edit.csv tracker.csv --previous previous.csv",
   files: [
     ("edit.csv", "shot,first,last\na,1,100\na,41,60\nb,1,100\nc,1,100"),
-    ("tracker.csv", all_finished("a b c")),
+    ("tracker.csv", tracker_headings + finished_rows("a b c")),
     ("previous.csv", "shot,first,last\na,1,100\nb,1,100\nc,1,100\na,41,60"),
   ],
   report: """
@@ -201,7 +192,7 @@ const trimmed_and_repeated = Case {
   command: "edit.csv tracker.csv --previous previous.csv",
   files: [
     ("edit.csv", "shot,first,last\na,71,100\nb,1,20\na,1,60\nc,1,100\na,1,60"),
-    ("tracker.csv", all_finished("a b")),
+    ("tracker.csv", tracker_headings + finished_rows("a b")),
     ("previous.csv", "shot,first,last\na,1,100\nb,1,20\na,1,60"),
   ],
   report: """
