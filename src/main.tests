@@ -1,6 +1,5 @@
 // These tests run the real main on a simulated machine.
 import server/scenarios { CommandResult, read_file, run_command, write_file }
-import ./change_cases
 import ./change_model { Line, Recut, measures }
 import ./end_to_end/inputs {
   finished_rows, linked, tracker_headings, with_files, with_previous, write_edit, write_links,
@@ -11,8 +10,6 @@ import ./end_to_end/outputs {
 }
 import ./episode { Department }
 import ./model { Entry, Episode, Fate, Name, Previous }
-import ./move_cases
-import ./retake_cases
 
 const example_edit: [u8] = embed "../example/edit.csv"
 const example_tracker: [u8] = embed "../example/tracker.csv"
@@ -714,15 +711,6 @@ test "after a shuffle, the pieces that neither report lists are in their old ord
 }
 
 const changes_since = "--previous old.csv --changes"
-
-test "the owner's reports of changes, retakes and moves" with scenarios {
-  cases = change_cases.cases + retake_cases.cases + move_cases.cases
-  with_command(() => {
-    given = cases[each(0..cases.size)]
-    for (name, text) in given.files { write_file("./{name}", "{text}\n") }
-    expect run_command(given.command) == CommandResult { stdout: "{given.report}\n" }
-  })
-}
 
 test "--changes needs a previous edit, and refuses what the usual report does" with scenarios {
   with_renumbering(() => {

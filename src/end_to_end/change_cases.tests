@@ -1,6 +1,6 @@
-// Whole runs of --changes, as the owner gave them. Each text here lacks its last newline.
-
-pub data Case { command: Text, files: List<(Text, Text)>, report: Text }
+// Whole runs of --changes, as the owner gave them.
+import server/scenarios
+import ./cases { Case }
 
 // A recut extends one shot, trims another, cancels a third and moves a fourth.
 const recut = Case {
@@ -596,12 +596,7 @@ const owed_spares = Case {
     """,
 }
 
-pub const cases: List<Case> = [
-  recut,
-  undone,
-  same_frames,
-  name_taken,
-  other_reason,
-  other_artist,
-  owed_spares,
-]
+test "the owner's reports of changes" with scenarios {
+  cases = [recut, undone, same_frames, name_taken, other_reason, other_artist, owed_spares]
+  cases[each(0..cases.size)].expect_report()
+}

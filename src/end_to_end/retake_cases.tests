@@ -1,5 +1,6 @@
-// Whole runs with retakes, as the owner gave them. Each text here lacks its last newline.
-import ./change_cases { Case }
+// Whole runs with retakes, as the owner gave them.
+import server/scenarios
+import ./cases { Case }
 
 // Some of a finished row's frames are sent back.
 const sent_back = Case {
@@ -434,12 +435,7 @@ const extended = Case {
     """,
 }
 
-pub const cases: List<Case> = [
-  sent_back,
-  in_french,
-  linked_name,
-  spares,
-  owed_spares,
-  other_rows,
-  extended,
-]
+test "the owner's reports with retakes" with scenarios {
+  cases = [sent_back, in_french, linked_name, spares, owed_spares, other_rows, extended]
+  cases[each(0..cases.size)].expect_report()
+}

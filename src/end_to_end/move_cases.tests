@@ -1,6 +1,7 @@
-// Whole runs with pieces that overlap, as the owner gave them. Each text lacks its last newline.
-import ./change_cases { Case }
-import ./end_to_end/inputs { finished_rows, tracker_headings }
+// Whole runs with pieces that overlap, as the owner gave them.
+import server/scenarios
+import ./cases { Case }
+import ./inputs { finished_rows, tracker_headings }
 
 // A shot moves next to its flashback, while another is trimmed and a third is added.
 const beside_its_flashback = Case {
@@ -250,9 +251,7 @@ const trimmed_and_repeated = Case {
     """,
 }
 
-pub const cases: List<Case> = [
-  beside_its_flashback,
-  fewest_frames,
-  beside_its_shot,
-  trimmed_and_repeated,
-]
+test "the owner's reports of moves" with scenarios {
+  cases = [beside_its_flashback, fewest_frames, beside_its_shot, trimmed_and_repeated]
+  cases[each(0..cases.size)].expect_report()
+}
