@@ -1,5 +1,5 @@
 // These tests run the real main on a simulated machine.
-import server/scenarios { CommandResult, read_file, run_command, write_file }
+import server/scenarios { CommandResult, run_command, write_file }
 import ./change_model { Line, Recut, measures }
 import ./end_to_end/inputs {
   finished_rows, linked, tracker_headings, with_files, with_previous, write_edit, write_links,
@@ -9,7 +9,7 @@ import ./end_to_end/outputs {
   cells_under, frames_in, joined_under, number, refusal, rows_under, unclear_name, unknown_name,
 }
 import ./episode { Department }
-import ./model { Entry, Episode, Fate, Name, Previous }
+import ./model { EditRow, Entry, Episode, Fate, Name, Previous }
 
 const example_edit: [u8] = embed "../example/edit.csv"
 const example_tracker: [u8] = embed "../example/tracker.csv"
@@ -446,22 +446,39 @@ fn write_files(drawn: Episode) {
   write_file("links.csv", drawn.links_file())
 }
 
-fn names_in_previous_edit() -> List<Name> {
-  text = read_file("old.csv") else panic("it has been written")
-  text.lines()[1..].map(line => Name.from_name(line.cut(',').0) else panic("a shot"))
-}
-
 fn warnings_for(drawn: Episode, previous: [Name]) -> Text {
   drawn.unknown_names(previous).map(((line, name)) => unknown_name(line, name.name)).join("")
 }
 
-// Every run is also checked for exactly the warnings that the model expects.
-fn report_for(drawn: Episode, options: Str = "") -> Text {
+// Runs the command on the files as they stand, with the episode's options for spare frames.
+fn run_for(drawn: Episode, options: Str = "") -> CommandResult {
+  run_command("edit.csv tracker.csv --links links.csv {drawn.options()} {options}")
+}
+
+// Returns the episode's report, and checks that it came with exactly the model's warnings. Those
+// depend on the names in the `previous` edit.
+fn checked_report(drawn: Episode, previous: [Name], options: Str) -> Text {
   write_files(drawn)
-  result = run_command("edit.csv tracker.csv --links links.csv {drawn.options()} {options}")
-  previous: List<Name> = if options.contains("--previous") { names_in_previous_edit() } else { [] }
+  result = run_for(drawn, options)
   expect result.stderr == warnings_for(drawn, previous) and result.exit_code == 0
   result.stdout
+}
+
+// Returns the usual report, with no previous edit.
+fn report_for(drawn: Episode) -> Text { checked_report(drawn, [], "") }
+
+// `earlier` gives the previous edit and its links.
+fn report_since(drawn: Episode, earlier: Episode, options: Str = "") -> Text {
+  write_file("old.csv", earlier.edit_file())
+  write_file("old-links.csv", earlier.links_file())
+  checked_report(drawn, earlier.cut.map(clip => clip.name), "{with_previous} {options}")
+}
+
+// The previous edit has these rows, and no links of its own.
+fn report_since_rows(drawn: Episode, rows: [EditRow], options: Str = "") -> Text {
+  write_previous(rows.map(row => "{row.name.name},{row.first},{row.last}\n").join(""))
+  write_previous_links("")
+  checked_report(drawn, rows.map(row => row.name), "{with_previous} {options}")
 }
 
 const listings: List<(Fate, Text)> = [
@@ -541,7 +558,7 @@ test "a retake has the new work, waste, canceled shots and moves of an ongoing r
   with_command(() => {
     printed = report_for(drawn)
     write_file("tracker.csv", drawn.tracker_file().replace("retake", "ongoing"))
-    ongoing = run_command("edit.csv tracker.csv --links links.csv {drawn.options()}").stdout
+    ongoing = run_for(drawn).stdout
     for title in ["NEW", "FINISHED", "CANCELED", "MOVED"] {
       expect cells_under(printed, title) == cells_under(ongoing, title)
     }
@@ -592,16 +609,8 @@ test "a piece has merely moved only if it has no new work" (drawn: Episode) with
 
 test "renaming and renumbering shots moves nothing" (drawn: Episode) with scenarios {
   with_command(() => {
-    write_file("old.csv", drawn.previous_file())
-    write_previous_links("")
-    expect cells_under(report_for(drawn, with_previous), "MOVED").is_empty()
+    expect cells_under(report_since_rows(drawn, drawn.before_renumbering()), "MOVED").is_empty()
   })
-}
-
-fn report_since(drawn: Episode, earlier: Episode, options: Str = "") -> Text {
-  write_file("old.csv", earlier.edit_file())
-  write_file("old-links.csv", earlier.links_file())
-  report_for(drawn, "{with_previous} {options}")
 }
 
 // With so few pieces and rows, a link often has a name that nothing else does.
@@ -661,8 +670,7 @@ test "a previous edit needs its links exactly when it has a renumbered name" (
     earlier = drawn.as_of(Previous { cut, links: [none; 4] })
     write_files(drawn)
     write_file("old.csv", earlier.edit_file())
-    result =
-      run_command("edit.csv tracker.csv --links links.csv {drawn.options()} --previous old.csv")
+    result = run_for(drawn, "--previous old.csv")
     if cut.find_where(clip => drawn.is_renumbered(clip.name)) is some(at) {
       expect result == unclear_name("old.csv:{at + 2}", cut[at].name.name)
     } else {
@@ -676,11 +684,8 @@ test "a previous edit needs its links exactly when it has a renumbered name" (
 
 test "shuffling the edit changes nobody's work" (drawn: Episode, ranks: [u8; 6]) with scenarios {
   with_command(() => {
-    shuffle = List.filled_by(drawn.cut.size, at => at).sorted_by(at => (ranks[at], -at))
-    write_file("old.csv", drawn.previous_file())
-    write_previous_links("")
     before = report_for(drawn)
-    after = report_for(Episode { ..drawn, cut: shuffle.map(at => drawn.cut[at]) }, with_previous)
+    after = report_since_rows(drawn.shuffled(ranks), drawn.before_renumbering())
     expect cells_under(after, "FRAMES BY DEP") == cells_under(before, "FRAMES BY DEP")
     for (_, title) in listings {
       // The lines, and the names in a note, are in the edit's order.
@@ -690,22 +695,30 @@ test "shuffling the edit changes nobody's work" (drawn: Episode, ranks: [u8; 6])
   })
 }
 
+// Returns what each piece shows, as its first drawing and how many more, unless its place is
+// listed.
+fn unlisted_pieces(drawn: Episode, listed: [Int]) -> List<(model.Drawing, Int)> {
+  var found = List<(model.Drawing, Int)>()
+  for at, clip in drawn.cut {
+    if not listed.has(at + 1) {
+      found.push((drawn.in_edit(clip.name, clip.first), clip.extra))
+    }
+  }
+
+  found
+}
+
 test "after a shuffle, the pieces that neither report lists are in their old order" (
   drawn: Episode,
   ranks: [u8; 6],
 ) with scenarios {
   with_command(() => {
-    places = List.filled_by(drawn.cut.size, at => at)
-    cut = places.sorted_by(at => (ranks[at], -at)).map(at => drawn.cut[at])
+    shuffled = drawn.shuffled(ranks)
     for options in ["", "--changes"] {
-      listed = cells_under(report_since(Episode { ..drawn, cut }, drawn, options), "MOVED")
-      [before, after] = [(0, drawn.cut[..]), (1, cut[..])].map(((column, clips)) => {
-        places
-          .filter(at => not listed.any(cells => number(cells[column]) == at + 1))
-          .map(at => (drawn.in_edit(clips[at].name, clips[at].first), clips[at].extra))
-      }) else panic("two edits")
-
-      expect after == before
+      listed = cells_under(report_since(shuffled, drawn, options), "MOVED")
+      was = listed.map(cells => number(cells[0]))
+      now = listed.map(cells => number(cells[1]))
+      expect unlisted_pieces(shuffled, now) == unlisted_pieces(drawn, was)
     }
   })
 }
@@ -808,7 +821,7 @@ fn lines_in(printed: Str) -> List<Line> {
 fn report_before(drawn: Episode, earlier: Episode) -> Text {
   write_files(drawn.without_other_links())
   write_file("edit.csv", drawn.unlinked_file(earlier))
-  run_command("edit.csv tracker.csv --links links.csv {drawn.options()}").stdout
+  run_for(drawn).stdout
 }
 
 test "the changes agree with comparing two usual reports a frame at a time" (
@@ -861,21 +874,17 @@ test "moving, renaming, splitting and repeating frames changes no work" (
 ) with scenarios {
   with_command(() => {
     // The previous edit has the drawings' own names. It splits each piece, and repeats its head.
-    var pieces = List<Text>()
+    var rows = List<EditRow>()
     for at, clip in drawn.cut {
-      start = drawn.in_edit(clip.name, clip.first)
-      split = min(splits[at], clip.extra)
-      head = "{start.shot.name},{start.frame},{start.frame + split}\n"
-      pieces.extend([head, head])
-      if split < clip.extra {
-        pieces.push("{start.shot.name},{start.frame + split + 1},{start.frame + clip.extra}\n")
-      }
+      model.Drawing { shot: name, frame: first } = drawn.in_edit(clip.name, clip.first)
+      last = first + clip.extra
+      head = EditRow { name, first, last: min(first + splits[at], last) }
+      rows.extend([head, head])
+      if head.last < last { rows.push(EditRow { name, first: head.last + 1, last }) }
     }
 
-    shuffle = List.filled_by(pieces.size, at => at).sorted_by(at => ranks[at])
-    write_previous(shuffle.map(at => pieces[at]).join(""))
-    write_previous_links("")
-    printed = report_for(drawn, "{with_previous} --changes")
+    shuffle = List.filled_by(rows.size, at => at).sorted_by(at => ranks[at])
+    printed = report_since_rows(drawn, shuffle.map(at => rows[at]), "--changes")
     expect cells_under(printed, "CHANGES BY DEP").all(cells => cells[3] == "0" and cells[4] == "0")
     for block in printed.split_text("\n\n")[2..] {
       expect block.starts_with("MOVED") or block.trim().ends_with("\n  none")

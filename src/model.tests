@@ -30,6 +30,9 @@ pub data Episode {
 // A previous edit, with the links as they stood for it.
 pub data Previous { cut: Cut, links: [Link?; 4] }
 
+// A row of an edit that's worked out from a drawn one, so its frames may be beyond a Clip's.
+pub data EditRow { name: Name, first: Int, last: Int }
+
 // A frame, in the name and numbers that its links lead to.
 pub data Drawing { shot: Name, frame: Int }
 
@@ -60,17 +63,24 @@ pub fn Episode.edit_file(self) -> Text {
 }
 
 // The same edit, as it was written before any shot took another's name.
-pub fn Episode.previous_file(self) -> Text {
-  var text = "shot,first,last\n"
-  for clip in @cut {
+pub fn Episode.before_renumbering(self) -> List<EditRow> {
+  @cut.map(clip => {
     if @links[Int(clip.name)] is some(link) and not link.holds_elsewhere(clip.name) {
-      text.add("{link.source.name},{clip.first + link.offset},{clip.last() + link.offset}\n")
+      EditRow {
+        name: link.source,
+        first: clip.first + link.offset,
+        last: clip.last() + link.offset,
+      }
     } else {
-      text.add("{clip.name.name},{clip.first},{clip.last()}\n")
+      EditRow { name: clip.name, first: clip.first, last: clip.last() }
     }
-  }
+  })
+}
 
-  text
+// Puts the pieces in order of their ranks. Those that tie are reversed, so that they move too.
+pub fn Episode.shuffled(self, ranks: [u8]) -> Episode {
+  places = List.filled_by(@cut.size, at => at).sorted_by(at => (ranks[at], -at))
+  Episode { ..self, cut: places.map(at => @cut[at]) }
 }
 
 pub fn Episode.as_of(self, previous: Previous) -> Episode {
