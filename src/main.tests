@@ -1,15 +1,11 @@
 // These tests run the real main on a simulated machine.
 import server/scenarios { CommandResult, run_command, write_file }
-import ./change_model { Line, Recut, measures }
 import ./end_to_end/inputs {
   finished_rows, linked, tracker_headings, with_files, with_previous, write_edit, write_links,
   write_previous, write_previous_links,
 }
-import ./end_to_end/outputs {
-  cells_under, frames_in, joined_under, number, refusal, rows_under, unclear_name, unknown_name,
-}
+import ./end_to_end/outputs { refusal, rows_under, unclear_name, unknown_name }
 import ./episode { Department }
-import ./model { EditRow, Entry, Episode, Fate, Name, Previous }
 
 const example_edit: [u8] = embed "../example/edit.csv"
 const example_tracker: [u8] = embed "../example/tracker.csv"
@@ -440,289 +436,6 @@ test "a name is known whatever its case, and is warned of once, safely" with sce
   })
 }
 
-fn write_files(drawn: Episode) {
-  write_file("edit.csv", drawn.edit_file())
-  write_file("tracker.csv", drawn.tracker_file())
-  write_file("links.csv", drawn.links_file())
-}
-
-fn warnings_for(drawn: Episode, previous: [Name]) -> Text {
-  drawn.unknown_names(previous).map(((line, name)) => unknown_name(line, name.name)).join("")
-}
-
-// Runs the command on the files as they stand, with the episode's options for spare frames.
-fn run_for(drawn: Episode, options: Str = "") -> CommandResult {
-  run_command("edit.csv tracker.csv --links links.csv {drawn.options()} {options}")
-}
-
-// Returns the episode's report, and checks that it came with exactly the model's warnings. Those
-// depend on the names in the `previous` edit.
-fn checked_report(drawn: Episode, previous: [Name], options: Str) -> Text {
-  write_files(drawn)
-  result = run_for(drawn, options)
-  expect result.stderr == warnings_for(drawn, previous) and result.exit_code == 0
-  result.stdout
-}
-
-// Returns the usual report, with no previous edit.
-fn report_for(drawn: Episode) -> Text { checked_report(drawn, [], "") }
-
-// `earlier` gives the previous edit and its links.
-fn report_since(drawn: Episode, earlier: Episode, options: Str = "") -> Text {
-  write_file("old.csv", earlier.edit_file())
-  write_file("old-links.csv", earlier.links_file())
-  checked_report(drawn, earlier.cut.map(clip => clip.name), "{with_previous} {options}")
-}
-
-// The previous edit has these rows, and no links of its own.
-fn report_since_rows(drawn: Episode, rows: [EditRow], options: Str = "") -> Text {
-  write_previous(rows.map(row => "{row.name.name},{row.first},{row.last}\n").join(""))
-  write_previous_links("")
-  checked_report(drawn, rows.map(row => row.name), "{with_previous} {options}")
-}
-
-const listings: List<(Fate, Text)> = [
-  (:new_work, "NEW"),
-  (:scheduled, "OWED"),
-  (:stop, "NO LONGER"),
-  (:wasted, "FINISHED"),
-]
-
-fn entries_in(printed: Str) -> List<Entry> {
-  var entries = List<Entry>()
-  for (fate, title) in listings {
-    for cells in cells_under(printed, title) {
-      [department, artist, name, frames, count, note] = cells else panic("six cells")
-      expect number(count) == frames_in(frames).size
-      for frame in frames_in(frames) {
-        entry = Entry { fate, department, name, frame }
-        entries.push(if fate is :new_work { entry } else { Entry { ..entry, artist, note } })
-      }
-    }
-  }
-
-  entries
-}
-
-fn expect_department_totals(printed: Str, entries: [Entry]) {
-  expected = Department.all.map(department => {
-    own = entries.filter(each => each.department == department.name)
-    counts = Fate.all.map(fate => "{own.count(each => each.fate == fate)}")
-    needed = own.count(each => each.fate is :finished | :new_work | :scheduled)
-    "{department.name} {needed} {counts.join(" ")}"
-  })
-
-  expect joined_under(printed, "FRAMES BY DEPARTMENT") == expected
-}
-
-// An artist's totals are the sums of that artist's lines.
-fn expect_artist_totals(printed: Str) {
-  var sums = Map<Text, [Int; 4]>()
-  for column, (_, title) in listings {
-    for cells in cells_under(printed, title) {
-      sums.get_or_insert("{cells[0]} {cells[1]}", [0; 4])[column] += number(cells[4])
-    }
-  }
-
-  expect joined_under(printed, "FRAMES BY ARTIST").sorted()
-    == sums.map((who, counts) => "{who} {counts.map(count => "{count}").join(" ")}").sorted()
-}
-
-test "the printed report agrees with following each frame's links" (drawn: Episode) with scenarios {
-  with_command(() => {
-    printed = report_for(drawn)
-    entries = drawn.entries()
-    expect entries_in(printed).map(each => each.text()).sorted()
-      == entries.filter(each => each.fate is not :finished).map(each => each.text()).sorted()
-    expect_department_totals(printed, entries)
-    expect_artist_totals(printed)
-    expect cells_under(printed, "CANCELED").map(cells => cells[0]).sorted()
-      == drawn.canceled_lines()
-    repeats = cells_under(printed, "REUSED")
-      .flat_map(cells => frames_in(cells[2]).map(frame => "{cells[0]} {cells[1]} {frame}"))
-    expect repeats == drawn.repeats()
-  })
-}
-
-test "nobody is told both to go on with a frame and to stop it" (drawn: Episode) with scenarios {
-  with_command(() => {
-    entries = entries_in(report_for(drawn)).map(each => Entry { ..each, note: "" })
-    for entry in entries.filter(each => each.fate is :scheduled) {
-      expect not entries.has(Entry { ..entry, fate: :stop })
-    }
-  })
-}
-
-test "a retake has the new work, waste, canceled shots and moves of an ongoing row" (drawn: Episode)
-    with scenarios {
-  with_command(() => {
-    printed = report_for(drawn)
-    write_file("tracker.csv", drawn.tracker_file().replace("retake", "ongoing"))
-    ongoing = run_for(drawn).stdout
-    for title in ["NEW", "FINISHED", "CANCELED", "MOVED"] {
-      expect cells_under(printed, title) == cells_under(ongoing, title)
-    }
-  })
-}
-
-test "no name in the edit stands alone in the canceled shots" (drawn: Episode) with scenarios {
-  with_command(() => {
-    lines = joined_under(report_for(drawn), "CANCELED")
-    expect not drawn.cut.any(clip => lines.has(clip.name.name))
-  })
-}
-
-test "new work says what the edit calls its frames" (drawn: Episode) with scenarios {
-  with_command(() => {
-    for cells in cells_under(report_for(drawn), "NEW") {
-      var noted = Set<Text>()
-      if cells[5].cut_text(", for ").1 is some(places) {
-        for place in places.split_text(", ") {
-          (name, some(frames)) = place.cut(' ') else panic("a name and its frames")
-          noted.extend(frames_in(frames).map(frame => "{name} {frame}"))
-        }
-      }
-
-      shot = Name.from_name(cells[2]) else panic("a shot")
-      expect noted == drawn.other_names(shot, frames_in(cells[3]))
-    }
-  })
-}
-
-test "a piece has merely moved only if it has no new work" (drawn: Episode) with scenarios {
-  with_command(() => {
-    alike = drawn.tracked_alike()
-    for cells in cells_under(report_for(alike), "MOVED") {
-      [_, now, name, frames, follows, note] = cells else panic("six cells")
-      clip = alike.cut[number(now) - 1]
-      expect name == clip.name.name
-      expect frames_in(frames) == List.filled_by(clip.extra + 1, at => clip.first + at)
-      expect follows == (alike.cut.get(number(now) - 2)?.name.name else "(the start)")
-      if alike.has_new_work(clip) {
-        expect note == "has new work too"
-      } else {
-        expect note == "merely moved"
-      }
-    }
-  })
-}
-
-test "renaming and renumbering shots moves nothing" (drawn: Episode) with scenarios {
-  with_command(() => {
-    expect cells_under(report_since_rows(drawn, drawn.before_renumbering()), "MOVED").is_empty()
-  })
-}
-
-// With so few pieces and rows, a link often has a name that nothing else does.
-test "a link's unknown names are warned of after either report" (
-  clips: [model.Clip; 2],
-  row: model.Row?,
-  links: [model.Link?; 4],
-  previous_links: [model.Link?; 4],
-) with scenarios {
-  with_command(() => {
-    drawn = Episode { cut: [clips[0]], rows: [row; 14], links, spare: 0, are_owed: false }
-    earlier = drawn.as_of(Previous { cut: [clips[1]], links: previous_links })
-    _ = report_for(drawn)
-    _ = report_since(drawn, earlier)
-    _ = report_since(drawn, earlier, "--changes")
-  })
-}
-
-fn places_moved(printed: Str) -> List<Text> {
-  cells_under(printed, "MOVED").map(cells => "{cells[0]}>{cells[1]}")
-}
-
-test "what moved depends on the drawings, whatever each edit calls them" (
-  drawn: Episode,
-  previous: Previous,
-) with scenarios {
-  with_command(() => {
-    printed = report_since(drawn, drawn.as_of(previous))
-    write_file("edit.csv", drawn.unlinked_file(drawn))
-    write_file("old.csv", drawn.unlinked_file(drawn.as_of(previous)))
-    unlinked = run_command("edit.csv tracker.csv --previous old.csv").stdout
-    expect places_moved(printed) == places_moved(unlinked)
-  })
-}
-
-test "an edit compared with itself has no moves" (drawn: Episode) with scenarios {
-  with_command(() => { expect places_moved(report_since(drawn, drawn)).is_empty() })
-}
-
-test "the previous edit and its links change nothing but the moves" (
-  drawn: Episode,
-  previous: Previous,
-) with scenarios {
-  with_command(() => {
-    printed = report_since(drawn, drawn.as_of(previous))
-    alone = report_for(drawn)
-    expect printed.cut_text("MOVED").0 == alone.cut_text("MOVED").0
-    expect printed.cut_text("REUSED").1 == alone.cut_text("REUSED").1
-  })
-}
-
-test "a previous edit needs its links exactly when it has a renumbered name" (
-  drawn: Episode,
-  cut: model.Cut,
-) with scenarios {
-  with_command(() => {
-    earlier = drawn.as_of(Previous { cut, links: [none; 4] })
-    write_files(drawn)
-    write_file("old.csv", earlier.edit_file())
-    result = run_for(drawn, "--previous old.csv")
-    if cut.find_where(clip => drawn.is_renumbered(clip.name)) is some(at) {
-      expect result == unclear_name("old.csv:{at + 2}", cut[at].name.name)
-    } else {
-      expect result == CommandResult {
-        stdout: report_since(drawn, earlier),
-        stderr: warnings_for(drawn, cut.map(clip => clip.name)),
-      }
-    }
-  })
-}
-
-test "shuffling the edit changes nobody's work" (drawn: Episode, ranks: [u8; 6]) with scenarios {
-  with_command(() => {
-    before = report_for(drawn)
-    after = report_since_rows(drawn.shuffled(ranks), drawn.before_renumbering())
-    expect cells_under(after, "FRAMES BY DEP") == cells_under(before, "FRAMES BY DEP")
-    for (_, title) in listings {
-      // The lines, and the names in a note, are in the edit's order.
-      expect cells_under(after, title).map(cells => cells[..5].join(" ")).sorted()
-        == cells_under(before, title).map(cells => cells[..5].join(" ")).sorted()
-    }
-  })
-}
-
-// Returns what each piece shows, as its first drawing and how many more, unless its place is
-// listed.
-fn unlisted_pieces(drawn: Episode, listed: [Int]) -> List<(model.Drawing, Int)> {
-  var found = List<(model.Drawing, Int)>()
-  for at, clip in drawn.cut {
-    if not listed.has(at + 1) {
-      found.push((drawn.in_edit(clip.name, clip.first), clip.extra))
-    }
-  }
-
-  found
-}
-
-test "after a shuffle, the pieces that neither report lists are in their old order" (
-  drawn: Episode,
-  ranks: [u8; 6],
-) with scenarios {
-  with_command(() => {
-    shuffled = drawn.shuffled(ranks)
-    for options in ["", "--changes"] {
-      listed = cells_under(report_since(shuffled, drawn, options), "MOVED")
-      was = listed.map(cells => number(cells[0]))
-      now = listed.map(cells => number(cells[1]))
-      expect unlisted_pieces(shuffled, now) == unlisted_pieces(drawn, was)
-    }
-  })
-}
-
 const changes_since = "--previous old.csv --changes"
 
 test "--changes needs a previous edit, and refuses what the usual report does" with scenarios {
@@ -805,90 +518,6 @@ test "a moved piece's note goes by what's newly owed, and not by the backlog" wi
     ]
     expect rows_under("MOVED", "{changes_since} --owe-handles")[..2]
       == ["4 1 c 1-10 (the start) merely moved", "3 2 b 1-12 c has newly owed frames"]
-  })
-}
-
-fn shot_on(line: Str) -> Name { Name.from_name(line.cut(' ').0) else panic("a shot") }
-
-fn lines_in(printed: Str) -> List<Line> {
-  listings.flat_map(((fate, title)) => cells_under(printed, title).map(cells => {
-    [department, artist, shot, frames, _, note] = cells else panic("six cells")
-    Line { fate, department, artist, name: shot_on(shot), frames: frames_in(frames), note }
-  }))
-}
-
-// Returns the usual report for the previous edit, against today's tracker.
-fn report_before(drawn: Episode, earlier: Episode) -> Text {
-  write_files(drawn.without_other_links())
-  write_file("edit.csv", drawn.unlinked_file(earlier))
-  run_for(drawn).stdout
-}
-
-test "the changes agree with comparing two usual reports a frame at a time" (
-  drawn: Episode,
-  previous: Previous,
-) with scenarios {
-  with_command(() => {
-    earlier = drawn.as_of(previous)
-    before = report_before(drawn, earlier)
-    now = report_since(drawn, earlier)
-    recut = Recut { drawn, earlier, before: lines_in(before), now: lines_in(now) }
-    printed = report_since(drawn, earlier, "--changes")
-    for measure in measures {
-      expect cells_under(printed, "NEWLY {measure.upper_ascii()}") == recut.newly(measure)
-      expect cells_under(printed, "NO LONGER {measure.upper_ascii()}") == recut.no_longer(measure)
-    }
-
-    expect joined_under(printed, "CHANGES BY DEPARTMENT") == recut.by_department()
-    expect joined_under(printed, "CHANGES BY ARTIST") == recut.by_artist()
-    expect joined_under(printed, "NEWLY CANCELED")
-      == joined_under(now, "CANCELED").filter(line => recut.had_tracked(shot_on(line)))
-    expect joined_under(printed, "SHOTS NO LONGER") == recut.no_longer_canceled()
-    expect joined_under(printed, "ADDED SHOTS")
-      == joined_under(now, "SHOTS THAT").filter(line => not recut.had_before(shot_on(line)))
-    expect cells_under(printed, "MOVED") == cells_under(now, "MOVED").map(cells => {
-      cells[..5] + [recut.note_on_move(drawn.cut[number(cells[1]) - 1])]
-    })
-  })
-}
-
-test "the changes lead from Before to the usual report's totals" (
-  drawn: Episode,
-  previous: Previous,
-) with scenarios {
-  with_command(() => {
-    usual = cells_under(report_for(drawn), "FRAMES BY DEPARTMENT").flat_map(cells => {
-      [number(cells[3]) + number(cells[4]), number(cells[5]), number(cells[6])]
-    })
-
-    rows = cells_under(report_since(drawn, drawn.as_of(previous), "--changes"), "CHANGES BY DEP")
-    expect rows.map(cells => number(cells[5])) == usual
-    expect rows.map(cells => number(cells[2]) + number(cells[3]) - number(cells[4])) == usual
-  })
-}
-
-test "moving, renaming, splitting and repeating frames changes no work" (
-  drawn: Episode,
-  splits: [model.Extra; 6],
-  ranks: [u8; 18],
-) with scenarios {
-  with_command(() => {
-    // The previous edit has the drawings' own names. It splits each piece, and repeats its head.
-    var rows = List<EditRow>()
-    for at, clip in drawn.cut {
-      model.Drawing { shot: name, frame: first } = drawn.in_edit(clip.name, clip.first)
-      last = first + clip.extra
-      head = EditRow { name, first, last: min(first + splits[at], last) }
-      rows.extend([head, head])
-      if head.last < last { rows.push(EditRow { name, first: head.last + 1, last }) }
-    }
-
-    shuffle = List.filled_by(rows.size, at => at).sorted_by(at => ranks[at])
-    printed = report_since_rows(drawn, shuffle.map(at => rows[at]), "--changes")
-    expect cells_under(printed, "CHANGES BY DEP").all(cells => cells[3] == "0" and cells[4] == "0")
-    for block in printed.split_text("\n\n")[2..] {
-      expect block.starts_with("MOVED") or block.trim().ends_with("\n  none")
-    }
   })
 }
 

@@ -1,6 +1,6 @@
 // A slow model of the whole report, which looks at one frame at a time. It shares no function with
 // the program, and has to stay that way.
-import ./episode { Department, Status }
+import ../../episode { Department, Status }
 
 // There are few names and frames, so that pieces, rows and links often meet.
 pub type Name = a | b | c | d

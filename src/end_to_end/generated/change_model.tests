@@ -1,6 +1,6 @@
 // A slow model of --changes. It compares the usual reports of two edits, as they're printed, one
 // frame at a time. It shares no function with the program, and has to stay that way.
-import ./episode { Department }
+import ../../episode { Department }
 import ./model { Clip, Drawing, Episode, Fate, Name }
 
 // A line of work in a usual report.
