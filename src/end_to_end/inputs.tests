@@ -43,3 +43,13 @@ pub fn finished_rows(shots: Str) -> Text {
 
   rows.join("\n")
 }
+
+pub const three_shots = finished_rows("s010:40 s020:30 s030:20")
+
+// The tracker's s030 has gone to the front, and all three shots have been renumbered.
+pub fn with_renumbering(scene: fn()) {
+  with_files("s010,1,20\ns020,1,40\ns030,1,30", three_shots, () => {
+    write_links("s010,s030,0,other\ns020,s010,0,other\ns030,s020,0,other")
+    scene()
+  })
+}
