@@ -1,7 +1,7 @@
 // Examples of renamed, split and reused shots, and of links that are missing or mistyped.
 import server/scenarios { CommandResult, run_command, write_file }
 import ./inputs { finished_rows, linked, three_shots, with_files, write_links }
-import ./outputs { rows_under, unknown_name }
+import ./outputs { refusal, rows_under, unknown_name }
 
 test "a split shot isn't canceled while one piece of it remains" with scenarios {
   with_files("a2,1,30", "a,layout,Ana,1,60,done\na1,color,Bo,1,40,wip", () => {
@@ -59,6 +59,14 @@ test "a canceled name that the edit gives to another shot says so" with scenario
       == ["s030 (in the tracker; the edit's s030 is another shot)", "s040"]
     expect rows_under("NO LONGER", "--links links.csv") == ["layout Ana s040 1-10 10 shot canceled"]
     expect rows_under("FINISHED", "--links links.csv")[0] == "layout Ana s030 1-20 20 shot canceled"
+  })
+}
+
+test "links that go in a circle are refused" with scenarios {
+  with_files("a,1,10", finished_rows("a:10"), () => {
+    write_links("a,b,0,same\nb,a,0,same")
+    expect run_command("edit.csv tracker.csv --links links.csv")
+      == refusal("links.csv:2: the links from a lead back to it")
   })
 }
 

@@ -62,6 +62,21 @@ test "ditto marks in a tracker don't lose a row" with scenarios {
   })
 }
 
+test "a ditto mark among the headings is refused" with scenarios {
+  with_files("", "", () => {
+    write_file("edit.csv", "shot;\";first;last\na;\";1;10\n")
+    expect run_command("edit.csv tracker.csv") == ditto_at("edit.csv:1")
+  })
+}
+
+test "a row of ditto marks between tabs isn't passed over as blank" with scenarios {
+  with_files("", "", () => {
+    write_file("edit.csv", "shot\tfirst\tlast\tnote\na\t1\t10\tnuit\n\"\t\"\t\"\t\"\n")
+    expect run_command("edit.csv tracker.csv")
+      == refusal("edit.csv:3: expected 4 cells, but found 2")
+  })
+}
+
 test "a tracker in two encodings is refused, though its UTF-8 has no French accent" with scenarios {
   with_files("a,1,100", "", () => {
     tracker_before_windows_row("a{each("", "\u{200b}")},layout,Michał,1,100,done")
