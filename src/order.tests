@@ -72,27 +72,38 @@ test "a glimpse in a shot's old place doesn't hide its move" {
   expect moved("a b:1-200", "a:41-100 a:1-40 b:1-200 a:1-40") == "0>1"
 }
 
+test "frames are repeats from their second showing on" {
+  expect repeats(pieces("a:10-20 b a:21-30 a:1-12 a:5-5")).map(each => "{each.now} {each.span}")
+    == ["3 10-12", "4 5"]
+}
+
 type Shot = a | b | c
 type Small = Int where 0 <= it <= 9
+type Fate = kept | trimmed | dropped | added
 
-test "dropping and trimming pieces moves nothing" (drawn: List<(Shot, Small, Small, Small?)>) {
-  var earlier = List<Piece>(), cut = List<Piece>()
-  for (shot, first, extra, trimmed) in drawn {
-    earlier.push(Piece(shot.name, Span { first, last: first + extra }))
-    if trimmed is some(count) and count <= extra {
-      cut.push(Piece(shot.name, Span { first: first + count, last: first + extra }))
-    }
-  }
-
-  expect moves(earlier, cut).is_empty()
+// A generated piece, and what a recut may do to it. Each test uses the fields that it's about.
+data Drawn {
+  shot: Shot,
+  first: Small,
+  extra: Small,  // how many frames follow the first
+  head: Small,   // how many it gains or loses at its head
+  tail: Small,   // and at its tail
+  rank: Small,   // where a shuffle puts it
+  fate: Fate,
 }
 
-test "an edit hasn't moved since itself, however its pieces overlap" (
-  drawn: List<(Shot, Small, Small)>,
-) {
-  cut = drawn.map(((shot, first, extra)) => Piece(shot.name, Span { first, last: first + extra }))
-  expect moves(cut, cut).is_empty()
+fn Drawn.span(self) -> Span { Span { first: @first, last: @first + @extra } }
+
+fn Drawn.piece(self) -> Piece { Piece(@shot.name, @span()) }
+
+fn Drawn.extended(self, piece: Piece) -> Piece {
+  Piece(piece.name, Span { first: piece.span.first - @head, last: piece.span.last + @tail })
 }
+
+fn indexes(count: Int) -> List<Int> { List.filled_by(count, at => at) }
+
+// Returns the old index of each piece, in their new order.
+fn shuffle_of(drawn: [Drawn]) -> List<Int> { indexes(drawn.size).sorted_by(at => drawn[at].rank) }
 
 // Tries every choice of the pieces that stay in place.
 fn fewest_moved(shuffle: [Int], sizes: [Int]) -> Int {
@@ -106,54 +117,50 @@ fn fewest_moved(shuffle: [Int], sizes: [Int]) -> Int {
   fewest
 }
 
-test "a shuffle moves as few frames as can explain it" (drawn: [(Small, Small); 6]) {
-  earlier = List.filled_by(6, at => Piece("{at}", Span { first: 0, last: drawn[at].0 }))
-  shuffle = List.filled_by(6, at => at).sorted_by(at => drawn[at].1)
-  found = moves(earlier, shuffle.map(at => earlier[at]))
-  expect found.all(each => shuffle[each.now] == each.was)
-  expect shuffle.filter(at => not found.any(each => each.was == at)).is_sorted()
-  expect found.sum(each => drawn[each.was].0 + 1)
-    == fewest_moved(shuffle, drawn.map(each => each.0 + 1))
-}
-
-// Each piece is split in two, and the halves may be trimmed where they met.
-test "a shuffle of split pieces moves as few frames as can explain it" (
-  drawn: [(Small, Small, Small); 6],
-  is_from_tracker: Bool,
-) {
-  halves = List.filled_by(6, at => {
-    (extra, trimmed, _) = drawn[at]
-    first = if at % 2 == 0 { -extra } else { 1 + trimmed }
-    Piece("{at / 2}", Span { first, last: first + extra })
-  })
-
-  wholes = List.filled_by(3, at => Piece("{at}", Span { first: -9, last: 19 }))
-  tracker = wholes.map(piece => Work { piece, department: :color, artist: "", status: :planned })
-  shuffle = List.filled_by(6, at => at).sorted_by(at => drawn[at].2)
-  earlier = if is_from_tracker { of_tracker(tracker) } else { wholes }
-  found = moves(earlier, shuffle.map(at => halves[at]))
+// Checks that the moves explain a shuffle of `unshuffled`, with as few of its frames as any could.
+fn expect_fewest(found: [Move], shuffle: [Int], unshuffled: [Piece]) {
+  sizes = unshuffled.map(piece => piece.span.last - piece.span.first + 1)
   listed = found.map(each => shuffle[each.now])
-  sizes = drawn.map(each => each.0 + 1)
-  expect found.map(each => each.was) == listed.map(at => at / 2)
   expect shuffle.filter(at => not listed.has(at)).is_sorted()
   expect listed.sum(at => sizes[at]) == fewest_moved(shuffle, sizes)
 }
 
-// A piece's length in thousands of frames, what it gains at each end, and its rank in a shuffle.
-data Part { extra: Small, head: Small, tail: Small, rank: Small }
-
-fn Part.length(self) -> Int { 1000 * (@extra + 1) }
-
-// Lays the parts end to end, with `per_shot` of them in each shot.
-fn laid_out(parts: [Part], per_shot: Int) -> List<Piece> {
-  List.filled_by(parts.size, at => {
-    first = parts[..at].sum(each => each.length())
-    Piece("{at / per_shot}", Span { first, last: first + parts[at].length() - 1 })
-  })
+test "a shuffle moves as few frames as can explain it" (drawn: [Drawn; 6]) {
+  earlier = List.filled_by(6, at => Piece("{at}", drawn[at].span()))
+  shuffle = shuffle_of(drawn)
+  found = moves(earlier, shuffle.map(at => earlier[at]))
+  expect found.all(each => each.was == shuffle[each.now])
+  expect_fewest(found, shuffle, earlier)
 }
 
-fn Part.extended(self, piece: Piece) -> Piece {
-  Piece(piece.name, Span { first: piece.span.first - @head, last: piece.span.last + @tail })
+// Each piece is split in two, and the halves may be trimmed where they met.
+test "a shuffle of split pieces moves as few frames as can explain it" (
+  drawn: [Drawn; 6],
+  is_from_tracker: Bool,
+) {
+  halves = List.filled_by(6, at => {
+    half = drawn[at]
+    first = if at % 2 == 0 { -half.extra } else { 1 + half.head }
+    Piece("{at / 2}", Span { first, last: first + half.extra })
+  })
+
+  wholes = List.filled_by(3, at => Piece("{at}", Span { first: -9, last: 19 }))
+  tracker = wholes.map(piece => Work { piece, department: :color, artist: "", status: :planned })
+  shuffle = shuffle_of(drawn)
+  earlier = if is_from_tracker { of_tracker(tracker) } else { wholes }
+  found = moves(earlier, shuffle.map(at => halves[at]))
+  expect found.all(each => each.was == shuffle[each.now] / 2)
+  expect_fewest(found, shuffle, halves)
+}
+
+// Lays pieces end to end, with `per_shot` of them in each shot. They have thousands of frames, so
+// that extending them by a few can't change which are fewest.
+fn laid_out(drawn: [Drawn], per_shot: Int) -> List<Piece> {
+  lengths = drawn.map(each => 1000 * (each.extra + 1))
+  List.filled_by(drawn.size, at => {
+    first = lengths[..at].sum()
+    Piece("{at / per_shot}", Span { first, last: first + lengths[at] - 1 })
+  })
 }
 
 // Returns each shot in one piece.
@@ -163,11 +170,11 @@ fn joined(split: [Piece]) -> List<Piece> {
   })
 }
 
-test "the pieces that aren't listed are in their old order" (parts: [Part; 6], was_split: Bool) {
-  split = laid_out(parts, 2)
-  shuffle = List.filled_by(6, at => at).sorted_by(at => parts[at].rank)
+test "the pieces that aren't listed are in their old order" (drawn: [Drawn; 6], was_split: Bool) {
+  split = laid_out(drawn, 2)
+  shuffle = shuffle_of(drawn)
   earlier = if was_split { split } else { joined(split) }
-  found = moves(earlier, shuffle.map(at => parts[at].extended(split[at])))
+  found = moves(earlier, shuffle.map(at => drawn[at].extended(split[at])))
   listed = found.map(each => shuffle[each.now])
   expect shuffle.filter(at => not listed.has(at)).is_sorted()
   expect listed.is_empty() == shuffle.is_sorted()
@@ -175,164 +182,134 @@ test "the pieces that aren't listed are in their old order" (parts: [Part; 6], w
 }
 
 test "the fewest frames move, however a shot is cut into pieces" (
-  parts: [Part; 6],
+  drawn: [Drawn; 6],
   was_split: Bool,
 ) {
-  split = laid_out(parts, each(2, 3, 6))
-  shuffle = List.filled_by(6, at => at).sorted_by(at => parts[at].rank)
+  split = laid_out(drawn, each(2, 3, 6))
+  shuffle = shuffle_of(drawn)
   earlier = if was_split { split } else { joined(split) }
-  found = moves(earlier, shuffle.map(at => parts[at].extended(split[at])))
-  expect_fewest(found, shuffle, parts.map(each => each.length()))
+  found = moves(earlier, shuffle.map(at => drawn[at].extended(split[at])))
+  expect_fewest(found, shuffle, split)
 }
 
-test "the fewest frames move when split shots are joined" (parts: [Part; 8], cutaways: [Bool; 8]) {
-  split = laid_out(parts, 2)
+test "the fewest frames move when split shots are joined" (drawn: [Drawn; 8], cutaways: [Bool; 8]) {
+  split = laid_out(drawn, 2)
   var earlier = List<Piece>()
   for at, piece in split {
-    earlier.push(parts[at].extended(piece))
+    earlier.push(drawn[at].extended(piece))
     if cutaways[at] { earlier.push(Piece("dropped", piece.span)) }
   }
 
   wholes = joined(split)
-  shuffle = List.filled_by(4, at => at).sorted_by(at => parts[at].rank)
+  shuffle = shuffle_of(drawn[..wholes.size])
   found = moves(earlier, shuffle.map(at => wholes[at]))
-  expect_fewest(found, shuffle, wholes.map(piece => piece.span.count()))
+  expect_fewest(found, shuffle, wholes)
 }
 
-fn expect_fewest(found: [Move], shuffle: [Int], sizes: [Int]) {
-  listed = found.map(each => shuffle[each.now])
-  expect shuffle.filter(at => not listed.has(at)).is_sorted()
-  expect listed.sum(at => sizes[at]) == fewest_moved(shuffle, sizes)
-}
-
-// A piece's rank in the earlier edit, if it was there, and in the latest one.
-data Ranks { was: Small?, now: Small }
-
-test "shots and their flashbacks are shuffled, and each is traced to its own place" (
-  drawn: [(Small, Small, Ranks); 4],
-) {
-  var ranked = List<(Piece, Ranks)>()
-  for at, (now, first, ranks) in drawn {
-    ranked.push((Piece("{at}", Span { first, last: first + 9 }), ranks))
-    ranked.push((Piece("{at}", Span { first: 0, last: 99 }), Ranks { was: 2 * at + 1, now }))
-  }
-
-  earlier = ranked
-    .filter_map(((piece, ranks)) => (piece, try ranks.was))
-    .sorted_by(each => each.1)
-    .map(each => each.0)
-  cut = ranked.sorted_by(each => each.1.now).map(each => each.0)
-  found = moves(earlier, cut)
-  for each in found { expect earlier[each.was] == cut[each.now] }
-  unlisted = cut.filter(piece => not found.any(each => cut[each.now] == piece))
-  expect unlisted.filter(piece => piece.span.count() == 100).map(piece => piece.shot).is_sorted()
-}
-
-// A piece as each edit has it, if it does, and its rank in the latest one.
-data History { was: Piece?, now: Piece?, rank: Small }
-
-// Only the pieces that are kept can overlap. Each of the others is a shot of its own.
-type Fate = kept(Shot) | trimmed(Small) | dropped | added
-
-fn history_of(fate: Fate, name: Str, span: Span, rank: Small) -> History {
-  piece = Piece(if fate is :kept(shot) { shot.name } else { name }, span)
-  match fate {
-    :kept(_) => History { was: piece, now: piece, rank }
-    :trimmed(count) => History { was: Piece(name, span.widened(count)), now: piece, rank }
-    :dropped => History { was: piece, now: none, rank }
-    :added => History { was: none, now: piece, rank }
-  }
-}
-
-// Returns the most frames that any choice of the `latest` pieces has in the `earlier` order.
-fn most_in_order(earlier: [History], latest: [History]) -> Int {
+// Returns the most frames that any choice of the `latest` pieces has in the `earlier` order. Unlike
+// `fewest_moved`, it lets a piece come from any that's identical.
+fn most_in_order(earlier: [Piece], latest: [Piece]) -> Int {
   first = latest.first() else return 0
   without = most_in_order(earlier, latest[1..])
-  at = earlier.find_where(each => each.was == first.was) else return without
-  max(without, first.frames() + most_in_order(earlier[at + 1..], latest[1..]))
+  at = earlier.find(first) else return without
+  max(without, first.span.count() + most_in_order(earlier[at + 1..], latest[1..]))
 }
 
-// How many frames the piece has in both edits.
-fn History.frames(self) -> Int {
-  if @was is not none and @now is some(piece) { piece.span.count() } else { 0 }
-}
-
-// Returns the old form of each piece that's in both edits, unless its index is `listed`.
-fn unlisted(edit_order: [History], listed: [Int]) -> List<Piece?> {
-  List
-    .filled_by(edit_order.size, at => at)
-    .filter(at => edit_order[at].frames() > 0 and not listed.has(at))
-    .map(at => edit_order[at].was)
+// Returns the pieces of `cut` that `other` has too, unless their index is `listed`.
+fn unlisted(cut: [Piece], other: [Piece], listed: [Int]) -> List<Piece> {
+  indexes(cut.size).filter(at => other.has(cut[at]) and not listed.has(at)).map(at => cut[at])
 }
 
 test "reordering overlapping pieces moves the fewest frames, whatever becomes of other shots" (
-  drawn: [(Shot, Small, Small, Small); 6],
-  others: [(Fate, Small, Small, Small)?; 3],
+  drawn: [Drawn; 6],
+  others: [Drawn?; 3],
+  places: [Small; 3],
 ) {
   // With few frames to choose from, identical pieces are common.
   limit = each(2, 10)
-  var all = drawn.map(((shot, first, extra, rank)) => {
-    span = Span { first: first % limit, last: first % limit + extra % limit }
-    history_of(:kept(shot), "", span, rank)
+  var all = drawn.map(each => {
+    Drawn { ..each, first: each.first % limit, extra: each.extra % limit, fate: :kept }
   })
 
-  for at, other in others {
-    (fate, last, place, rank) = other else continue
-    all.insert(min(place, all.size), history_of(fate, "{at}", Span { first: 0, last }, rank))
+  for at, place in places {
+    other = others[at] else continue
+    all.insert(min(place, all.size), Drawn { ..other, first: 0 })
   }
 
-  earlier = all.filter(each => each.was is not none)
-  latest = all.filter(each => each.now is not none).sorted_by(each => each.rank)
-  found = moves(earlier.filter_map(each => each.was), latest.filter_map(each => each.now))
-  for each in found { expect earlier[each.was].was == latest[each.now].was }
-  expect unlisted(latest, found.map(each => each.now))
-    == unlisted(earlier, found.map(each => each.was))
-  expect found.sum(each => latest[each.now].frames())
-    == latest.sum(each => each.frames()) - most_in_order(earlier, latest)
+  // Only the pieces that are kept can overlap. Each of the others is a shot of its own.
+  shown = List.filled_by(all.size, at => {
+    if all[at].fate is :kept { all[at].piece() } else { Piece("{at}", all[at].span()) }
+  })
+
+  old_order = indexes(all.size).filter(at => all[at].fate is not :added)
+  unshuffled = old_order.map(at => shown[at])
+  earlier = old_order.map(at => {
+    if all[at].fate is :trimmed { all[at].extended(shown[at]) } else { shown[at] }
+  })
+
+  cut = shuffle_of(all).filter(at => all[at].fate is not :dropped).map(at => shown[at])
+  found = moves(earlier, cut)
+  for each in found { expect unshuffled[each.was] == cut[each.now] }
+  staying = unlisted(cut, unshuffled, found.map(each => each.now))
+  expect staying == unlisted(unshuffled, cut, found.map(each => each.was))
+  in_both = cut.filter(piece => unshuffled.has(piece)).sum(piece => piece.span.count())
+  expect found.sum(each => cut[each.now].span.count()) == in_both - most_in_order(unshuffled, cut)
 }
 
-test "extending pieces, and adding flashbacks and new shots, moves nothing" (
-  drawn: List<(Shot, Small, Small, Small)>,
-  added: List<(Small, Small, Small)>,
+fn in_rank_order(ranked: [(Piece, Int)]) -> List<Piece> {
+  ranked.sorted_by(((_, rank)) => rank).map(((piece, _)) => piece)
+}
+
+// The shots were in order. A flashback with no old rank is new.
+test "shots and their flashbacks are shuffled, and each is traced to its own place" (
+  flashbacks: [Drawn; 4],
+  old_ranks: [Small?; 4],
+  shot_ranks: [Small; 4],
 ) {
-  earlier =
-    drawn.map(((shot, first, extra, _)) => Piece(shot.name, Span { first, last: first + extra }))
-  var cut = drawn.map(((shot, first, extra, more)) => {
-    Piece(shot.name, Span { first: first - more / 3, last: first + extra + more % 3 })
-  })
-
-  for (source, trimmed, place) in added {
-    shown = earlier.get(source) else Piece("new", Span { first: 0, last: 9 })
-    span = Span { first: min(shown.span.first + trimmed, shown.span.last), last: shown.span.last }
-    cut.insert(min(place, cut.size), Piece(shown.name, span))
+  var was = List<(Piece, Int)>(), now = List<(Piece, Int)>()
+  for at, drawn in flashbacks {
+    flashback = Piece("{at}", drawn.span())
+    whole = Piece("{at}", Span { first: 0, last: 99 })
+    if old_ranks[at] is some(rank) { was.push((flashback, rank)) }
+    was.push((whole, 2 * at + 1))
+    now.push((flashback, drawn.rank))
+    now.push((whole, shot_ranks[at]))
   }
 
-  expect moves(earlier, cut).is_empty()
+  earlier = in_rank_order(was)
+  cut = in_rank_order(now)
+  found = moves(earlier, cut)
+  for each in found { expect earlier[each.was] == cut[each.now] }
+  staying = cut.filter(piece => not found.any(each => cut[each.now] == piece))
+  expect staying.filter(piece => piece.span.count() == 100).map(piece => piece.shot).is_sorted()
 }
 
-// An old piece, and how many of its frames are trimmed at each end.
-data Trim { shot: Shot, first: Small, extra: Small, head: Small, tail: Small }
-
-fn Trim.now(self) -> Piece {
-  Piece(@shot.name, Span { first: @first, last: @first + @extra })
+test "an edit hasn't moved since itself, however its pieces overlap" (drawn: List<Drawn>) {
+  cut = drawn.map(each => each.piece())
+  expect moves(cut, cut).is_empty()
 }
 
-fn Trim.was(self) -> Piece {
-  Piece(@shot.name, Span { first: @first - @head, last: @first + @extra + @tail })
+test "dropping and trimming pieces moves nothing" (drawn: List<Drawn>) {
+  cut = drawn.filter(each => each.fate is not :dropped and each.head <= each.extra).map(each => {
+    Piece(each.shot.name, Span { first: each.first + each.head, last: each.first + each.extra })
+  })
+
+  expect moves(drawn.map(each => each.piece()), cut).is_empty()
 }
 
-// An added piece repeats part of a range that's still shown, or with no `source`, is a new shot.
+// Says where to add a piece. It repeats part of a range, or with no `source`, is a new shot.
 data Addition { source: u8?, head: Small, tail: Small, place: u8 }
 
-fn with_additions(kept: [Piece], added: [Addition]) -> List<Piece> {
-  shown = Shot.all.flat_map(shot => {
-    own = kept.filter(piece => piece.shot == shot.name).map(piece => piece.span)
-    FrameSet.of(own).spans.map(span => Piece(shot.name, span))
-  })
-
+// `sources` are the ranges that may be repeated.
+fn with_additions(kept: [Piece], sources: [Piece], added: [Addition]) -> List<Piece> {
   var cut = copy kept
   for each in added {
-    source = each.source.map(at => shown[Int(at) % shown.size]) else pieces("new")[0]
+    source = if each.source is some(at) and not sources.is_empty() {
+      sources[Int(at) % sources.size]
+    } else {
+      pieces("new")[0]
+    }
+
     first = min(source.span.first + each.head, source.span.last)
     span = Span { first, last: max(first, source.span.last - each.tail) }
     cut.insert(Int(each.place) % (cut.size + 1), Piece(source.name, span))
@@ -341,23 +318,36 @@ fn with_additions(kept: [Piece], added: [Addition]) -> List<Piece> {
   cut
 }
 
-type Trims = List<Trim> where 1 <= it.size <= 12
-type Additions = List<Addition> where it.size <= 8
+test "extending pieces, and adding flashbacks and new shots, moves nothing" (
+  drawn: List<Drawn>,
+  added: List<Addition>,
+) {
+  earlier = drawn.map(each => each.piece())
+  extended = drawn.map(each => each.extended(each.piece()))
+  expect moves(earlier, with_additions(extended, earlier, added)).is_empty()
+}
+
+// Returns the ranges of frames that an edit shows, joined wherever they touch.
+fn ranges_shown(cut: [Piece]) -> List<Piece> {
+  Shot.all.flat_map(shot => {
+    own = cut.filter(piece => piece.shot == shot.name).map(piece => piece.span)
+    FrameSet.of(own).spans.map(span => Piece(shot.name, span))
+  })
+}
+
+type FewPieces = List<Drawn> where 1 <= it.size <= 12
+type FewAdditions = List<Addition> where it.size <= 8
 
 test "trimming pieces, and adding flashbacks and new shots, moves nothing" (
-  drawn: Trims,
-  added: Additions,
+  drawn: FewPieces,
+  added: FewAdditions,
 ) {
-  earlier = drawn.map(each => each.was())
-  cut = with_additions(drawn.map(each => each.now()), added)
+  earlier = drawn.map(each => each.extended(each.piece()))
+  trimmed = drawn.map(each => each.piece())
+  cut = with_additions(trimmed, ranges_shown(trimmed), added)
   expect moves(earlier, cut).is_empty()
 
   // That doesn't change if a shot is dropped, and two others swap places elsewhere.
   expect moves(earlier + pieces("dropped x y:1-9"), cut + pieces("y:1-9 x"))
     == [Move { now: cut.size, was: earlier.size + 2 }]
-}
-
-test "frames are repeats from their second showing on" {
-  expect repeats(pieces("a:10-20 b a:21-30 a:1-12 a:5-5")).map(each => "{each.now} {each.span}")
-    == ["3 10-12", "4 5"]
 }
