@@ -4,11 +4,11 @@ import ./change_totals { DepartmentChange }
 import ./changes { Changes, Measure, measure_of }
 import ./episode { Department }
 import ./findings { Finding, Kind }
-import ./report { artist_text, details, section }
+import ./sections { artist_text, details, section }
 
 fn introduction(recut: Changes) -> Text {
-  (pieces, frames) = report.length_of(recut.before.cut)
-  report.introduction(recut.now.cut, recut.now.handles)
+  (pieces, frames) = sections.length_of(recut.before.cut)
+  sections.introduction(recut.now.cut, recut.now.handles)
     + "The previous edit had {pieces} and ran for {frames}.\n"
 }
 
@@ -38,9 +38,9 @@ fn by_artist(recut: Changes) -> Text {
 }
 
 fn shot_changes(recut: Changes) -> Text {
-  report.canceled_shots("NEWLY CANCELED SHOTS", recut.newly_canceled(), recut.now.cut)
+  sections.canceled_shots("NEWLY CANCELED SHOTS", recut.newly_canceled(), recut.now.cut)
     + section("SHOTS NO LONGER CANCELED", ["Shot"], recut.no_longer_canceled().map(name => [name]))
-    + report.untracked_shots(
+    + sections.untracked_shots(
       "ADDED SHOTS THAT THE TRACKER LACKS",
       recut.added_pieces(),
       recut.now.tracker,
@@ -59,13 +59,13 @@ fn listed(lines: [Finding], measure: Measure) -> List<Finding> {
 }
 
 fn lists(recut: Changes, measure: Measure) -> Text {
-  more = report.with_other_names(listed(recut.more, measure), recut.now)
+  more = sections.with_other_names(listed(recut.more, measure), recut.now)
   details("NEWLY {measure.title}", more)
     + details("NO LONGER {measure.title}", listed(recut.fewer, measure))
 }
 
 fn moves(recut: Changes) -> Text {
-  report.moves(recut.before.cut, recut.now.cut, "THE PREVIOUS EDIT", piece => {
+  sections.moves(recut.before.cut, recut.now.cut, :previous_edit, piece => {
     if recut.has_newly_owed(piece) { "has newly owed frames" } else { none }
   })
 }

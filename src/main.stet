@@ -7,11 +7,10 @@ import ./comparison { Comparison }
 import ./episode { Piece, Work }
 import ./input
 import ./link_typos
-import ./order
 import ./pairing { Link, Pairing }
 import ./plan { HandleCount, Handles, Plan }
-import ./report
 import ./sheet
+import ./usual_report
 
 // Compares an episode's latest edit with the frames that each department has finished.
 // EDIT is a CSV file with the columns shot, first and last, in running order.
@@ -73,9 +72,17 @@ fn load_previous(
   pieces.map(piece => latest.place_in_previous(piece, earlier))
 }
 
-data Outcome { report: Text, warnings: List<Text> }
+// What the files say. Only the previous edit has been through its links.
+data Inputs {
+  pieces: List<Piece>,
+  rows: List<Work>,
+  links: List<Link>,
+  pairing: Pairing,
+  previous: List<Piece>?,
+}
 
-fn compare(options: Options) -> Outcome {
+// The order matters: a name is spelled as it's first read, and only the first problem is reported.
+fn load_inputs(options: Options) -> Inputs {
   var shots = input.Spellings()
   rows = load(options.tracker, bytes => input.parse_tracker(bytes, edit shots))
   pieces = load(options.cut, bytes => input.parse_edit(bytes, edit shots))
@@ -84,45 +91,35 @@ fn compare(options: Options) -> Outcome {
     file => load_previous(file, options.previous_links, rows, pairing, edit shots)
   )
 
-  warnings: List<Text> = if options.links is some(file) {
-    link_typos.list(links, pieces + (previous else []), rows).map(typo => message_about(file, typo))
-  } else {
-    []
-  }
+  Inputs { pieces, rows, links, pairing, previous }
+}
 
+fn report_on(inputs: Inputs, options: Options) -> Text {
+  Inputs { pieces, rows, pairing, previous, .. } = inputs
   handles = Handles { count: options.handles, are_owed: options.owe_handles }
   if options.changes {
     earlier = previous else panic("the options require --previous")
-    return Outcome {
-      report: change_report.of(Changes(earlier, pieces, rows, pairing, handles)),
-      warnings,
-    }
-  }
-
-  compared = Comparison(pieces, rows, pairing, handles)
-  (earlier, source) = if previous is some(cut) {
-    (cut, "THE PREVIOUS EDIT")
+    change_report.of(Changes(earlier, pieces, rows, pairing, handles))
   } else {
-    (order.of_tracker(compared.tracker), "THE TRACKER'S ORDER")
+    usual_report.of(Comparison(pieces, rows, pairing, handles), previous)
   }
+}
 
-  text = report.of_work(compared)
-    + report.of_moves(compared, earlier, source)
-    + report.of_repeats(compared.cut)
-    + report.of_links(compared.cut)
-  Outcome { report: text, warnings }
+fn warnings_on(inputs: Inputs, options: Options) -> List<Text> {
+  file = options.links else return []
+  typos = link_typos.list(inputs.links, inputs.pieces + (inputs.previous else []), inputs.rows)
+  typos.map(typo => message_about(file, typo))
 }
 
 fn main() -> u8 {
   options = cli.read<Options>("recut", reject_repeats: true) catch e { return cli.report(e) }
-  outcome = compare(options) catch e {
+  inputs = load_inputs(options) catch e {
     return io.report(1, "recut: {system.unquoted_line(e.message)}")
   }
 
-  io.with_stdout(add => add(outcome.report)) catch e {
-    return io.report(3, "recut: output was lost: {e}")
-  }
+  report = report_on(inputs, options)
+  io.with_stdout(add => add(report)) catch e { return io.report(3, "recut: output was lost: {e}") }
 
-  for warning in outcome.warnings { Log.line("recut: {system.unquoted_line(warning)}") }
+  for warning in warnings_on(inputs, options) { Log.line("recut: {system.unquoted_line(warning)}") }
   0
 }

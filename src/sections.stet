@@ -1,13 +1,12 @@
-// Lays out the report for a terminal.
+// Lays out the parts that both reports have, for a terminal.
 import unicode
 import ./comparison { Comparison }
-import ./episode { Department, Piece, Work }
-import ./findings { Finding, Kind }
+import ./episode { Piece, Work }
+import ./findings { Finding }
 import ./frames { Span }
 import ./new_shots
 import ./order
 import ./plan { Handles }
-import ./totals { Summary, Totals }
 
 pub fn artist_text(artist: Str) -> Text {
   if artist.is_empty() { "(unassigned)" } else { artist }
@@ -38,37 +37,6 @@ pub fn introduction(cut: [Piece], handles: Handles) -> Text {
   spare = handles.count.with_noun("spare frame", "spare frames")
   verb = if handles.are_owed { "needs" } else { "may keep" }
   "The edit has {pieces} and runs for {frames}. Each piece {verb} {spare} at each end.\n"
-}
-
-fn cells_of(listed: Totals) -> List<Text> {
-  ["{listed.new_work}", "{listed.scheduled}", "{listed.stop}", "{listed.wasted}"]
-}
-
-fn by_department(compared: Comparison) -> Text {
-  rows = Department.all.map(department => {
-    summary = Summary.of(compared, department)
-    start: List<Text> = [department.name, "{summary.needed}", "{summary.finished}"]
-    start + cells_of(summary.listed)
-  })
-
-  section(
-    "FRAMES BY DEPARTMENT",
-    ["Department", "Needed#", "Finished#", "New#", "Scheduled#", "To stop#", "Wasted#"],
-    rows,
-  )
-}
-
-fn by_artist(found: [Finding]) -> Text {
-  rows = found.group_by(each => (each.account.department, each.artist)).map((key, own) => {
-    start: List<Text> = [key.0.name, artist_text(key.1)]
-    start + cells_of(Totals.of(own))
-  })
-
-  section(
-    "FRAMES BY ARTIST",
-    ["Department", "Artist", "New#", "Scheduled#", "To stop#", "Wasted#"],
-    rows,
-  )
 }
 
 // Says where the edit needs new frames under another name or other numbers.
@@ -121,28 +89,19 @@ pub fn untracked_shots(title: Str, pieces: [Piece], tracker: [Work]) -> Text {
     .map(each => [each.shot, each.hint]))
 }
 
-// These come before the details, since a missing link shows here and makes those wrong.
-fn shot_changes(compared: Comparison) -> Text {
-  canceled_shots("CANCELED SHOTS", compared.canceled_names(), compared.cut)
-    + untracked_shots("SHOTS THAT THE TRACKER LACKS", compared.cut, compared.tracker)
+// Where the order that moves are judged against came from.
+pub table OrderSource | title: Str {
+  previous_edit       | "THE PREVIOUS EDIT"
+  tracker             | "THE TRACKER'S ORDER"
 }
 
-pub fn of_work(compared: Comparison) -> Text {
-  var text = introduction(compared.cut, compared.handles)
-  text.add(by_department(compared) + by_artist(compared.lines))
-  text.add(shot_changes(compared))
-  for kind in Kind.all {
-    lines = compared.lines.filter(each => each.kind == kind)
-    text.add(
-      details(kind.title, if kind is :new_work { with_other_names(lines, compared) } else { lines })
-    )
-  }
-
-  text
-}
-
-// `source` says where the `earlier` order came from, and `news` what else has become of a piece.
-pub fn moves(earlier: [Piece], cut: [Piece], source: Str, news: fn(Piece) -> Text?) -> Text {
+// `news` says what else has become of a piece, if anything.
+pub fn moves(
+  earlier: [Piece],
+  cut: [Piece],
+  source: OrderSource,
+  news: fn(Piece) -> Text?,
+) -> Text {
   rows: List<List<Text>> = order.moves(earlier, cut).map(move => {
     piece = cut[move.now]
     [
@@ -156,31 +115,8 @@ pub fn moves(earlier: [Piece], cut: [Piece], source: Str, news: fn(Piece) -> Tex
   })
 
   section(
-    "MOVED, COMPARED WITH {source}",
+    "MOVED, COMPARED WITH {source.title}",
     ["Was#", "Now#", "Shot", "Frames", "Follows", "Note"],
     rows,
   )
-}
-
-pub fn of_moves(compared: Comparison, earlier: [Piece], source: Str) -> Text {
-  moves(earlier, compared.cut, source, piece => {
-    if compared.has_new_work(piece) { "has new work too" } else { none }
-  })
-}
-
-pub fn of_repeats(cut: [Piece]) -> Text {
-  rows: List<List<Text>> = order.repeats(cut).map(repeat => {
-    piece = cut[repeat.now]
-    ["{repeat.now + 1}", piece.name, "{piece.as_written(repeat.span)}", "{repeat.span.count()}"]
-  })
-
-  section("REUSED, AND COUNTED ONCE", ["Piece#", "Shot", "Frames", "Count#"], rows)
-}
-
-pub fn of_links(cut: [Piece]) -> Text {
-  rows: List<List<Text>> = cut
-    .filter(piece => piece.is_linked())
-    .map(piece => [piece.name, "{piece.as_written(piece.span)}", piece.shot, "{piece.span}"])
-
-  section("PAIRED THROUGH LINKS", ["In the edit", "Frames", "Source", "Frames"], rows)
 }
