@@ -1,5 +1,5 @@
 // Finds the pieces that have changed places or are shown again. Nothing here affects what's owed.
-part order/matches, order/runs, order/places, order/trims
+part order/tracing, order/matches, order/runs, order/places, order/trims
 
 import ./episode { Piece, Work }
 import ./frames { FrameSet, Span }
@@ -22,32 +22,30 @@ pub spec fn share_frames(earlier: [Piece], was: Int, cut: [Piece], now: Int) -> 
     and cut[now].span.first <= earlier[was].span.last
 }
 
-// A piece has moved if it's out of order, unless it only repeats frames that others account for.
+// Returns the pieces that have moved, in the latest edit's order. The aim is to explain that order
+// with as few frames as possible, in five stages. Each names its files in order/.
+//
+// 1. Match each piece with the earlier ones that it may have come from. Where overlapping pieces
+//    have only been reordered, they're traced whole, and otherwise by frame (tracing, matches).
+// 2. Find the run of matches that keeps the most frames in their old order (runs). It decides which
+//    parts of each piece have kept their place.
+// 3. Let a piece stay if more of its frames have kept their place than have left one. Any other is
+//    displaced, unless it has no old frame but those that the staying pieces hold (places).
+// 4. Pass over each stretch of the edit that trims and new flashbacks explain (trims).
+// 5. Give the other displaced pieces their old places, longest first. Each has moved, unless those
+//    before it have accounted for its frames (places).
 pub fn moves(earlier: [Piece], cut: [Piece]) -> List<Move> {
   claim every each in result { share_frames(earlier, each.was, cut, each.now) }
 
-  matches = matches_of(earlier, cut)
+  tracings = tracings_of(earlier, cut)
+  matches = matches_of(earlier, cut, tracings)
   run = longest_run(matches)
-  shown = frames_in_place(earlier, run, matches)
-  var taken = frames_in_place(earlier, run, matches.filter(choices => stays(run, choices, shown)))
-
-  // The longest go first, so that a shot gets its old place and a new flashback of it doesn't.
-  displaced = matches
-    .filter(choices => not stays(run, choices, shown))
-    .sorted_by(choices => -FrameSet.of(choices.map(each => each.span)).count())
-  var found = List<Move>()
-  for choices in displaced {
-    invariant every each in found { share_frames(earlier, each.was, cut, each.now) }
-
-    // A piece stays after all if others have accounted for the frames that left their place.
-    has_moved = not stays(run, choices, taken)
-    if take_place(earlier, choices, edit taken) is some(place) and has_moved {
-      found.push(Move { now: place.now, was: place.was })
-    }
-  }
-
-  explained = explained_by_trims(cut, matches, Set.of(found.map(each => each.now)))
-  found.filter(each => not explained.has(each.now)).sorted_by(each => each.now)
+  kept = List.filled_by(cut.size, now => tracings[now].parts_in_place(now, matches[now], run))
+  (displaced, taken) = find_displaced(earlier, matches, kept)
+  unexplained = unexplained_by_trims(displaced, cut, matches)
+  place_displaced(unexplained, earlier, matches, kept, taken)
+    .map(place => Move { now: place.now, was: place.was })
+    .sorted_by(each => each.now)
 }
 
 // Frames of the piece at index `now` that the edit has already shown.

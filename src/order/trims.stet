@@ -5,7 +5,8 @@ part of order
 // The pieces of the latest edit at indexes `start..end`, and the last old place that they match.
 data Stretch { start: Int, end: Int, last_was: Int }
 
-// Divides the latest edit wherever all that's before also came before all that's after.
+// Divides the latest edit wherever all that's before also came before all that's after. No
+// two stretches share an old piece, so each can be judged alone.
 fn stretches(matches: [List<Match>]) -> List<Stretch> {
   var found = List<Stretch>()
   for now, choices in matches {
@@ -60,13 +61,28 @@ fn mark_repeats(edit candidates: List<Candidate>) {
   }
 }
 
-// A candidate keeps a place only if those before it can fill the places from `first` up to there.
-fn keep_reachable(edit candidates: List<Candidate>, first: Int, step: Int) {
-  var next = Set.of([first])
-  for edit each in candidates {
+table End | step: Int {
+  front   | 1
+  back    | -1
+}
+
+// Returns the index that's `distance` from this end of `size` items.
+fn End.index(self, distance: Int, size: Int) -> Int {
+  match self {
+    :front => distance
+    :back => size - 1 - distance
+  }
+}
+
+// A candidate keeps a place only if the candidates between it and this end of the stretch can fill
+// all the places on that side.
+fn keep_reachable(edit candidates: List<Candidate>, from: End, place_count: Int) {
+  var next = Set.of([from.index(0, place_count)])
+  for distance in 0..candidates.size {
+    edit each = candidates[from.index(distance, candidates.size)]
     each.places.retain(place => next.has(place))
     if not each.may_be_added { next = Set() }
-    for place in each.places { next.add(place + step) }
+    for place in each.places { next.add(place + from.step) }
   }
 }
 
@@ -81,25 +97,27 @@ fn may_be_only_trimmed(cut: [Piece], matches: [List<Match>]) -> Bool {
   loop {
     count = candidates.size
     mark_repeats(edit candidates)
-    keep_reachable(edit candidates, 0, 1)
-    candidates.reverse()
-    keep_reachable(edit candidates, surviving.size - 1, -1)
-    candidates.reverse()
+
+    // Every place has to be filled, both before a candidate's and after it.
+    keep_reachable(edit candidates, :front, surviving.size)
+    keep_reachable(edit candidates, :back, surviving.size)
     candidates.retain(each => not each.places.is_empty())
     if distinct_frames(candidates) < frames { return false }
     if candidates.size == count { return true }
   }
 }
 
-// Returns the indexes of the `suspects` that are in a stretch where nothing need have moved.
-fn explained_by_trims(cut: [Piece], matches: [List<Match>], suspects: Set<Int>) -> Set<Int> {
-  var explained = Set<Int>()
+// Returns the indexes of the `displaced` pieces that are in a stretch where something must have
+// moved. They're given, and returned, in order.
+fn unexplained_by_trims(displaced: [Int], cut: [Piece], matches: [List<Match>]) -> List<Int> {
+  var unexplained = List<Int>()
   for Stretch { start, end, .. } in stretches(matches) {
-    own = List.filled_by(end - start, at => start + at).filter(now => suspects.has(now))
-    if not own.is_empty() and may_be_only_trimmed(cut, matches[start..end]) {
-      explained.extend(own)
+    first = displaced.partition_point(now => now < start)
+    own = displaced[first..displaced.partition_point(now => now < end)]
+    if not own.is_empty() and not may_be_only_trimmed(cut, matches[start..end]) {
+      unexplained.extend(own)
     }
   }
 
-  explained
+  unexplained
 }
