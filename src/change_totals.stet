@@ -10,7 +10,7 @@ import ./totals { Summary }
 
 pub data DepartmentChange { before: Int, more: Int, fewer: Int, now: Int }
 
-spec fn frames_on(lines: [Finding], department: Department, measure: Measure) -> Int {
+spec fn frames_of_measure(lines: [Finding], department: Department, measure: Measure) -> Int {
   lines.sum(line => {
     is_counted = line.account.department == department and measure_of(line.kind) == measure
     if is_counted { line.span.last - line.span.first + 1 } else { 0 }
@@ -18,7 +18,7 @@ spec fn frames_on(lines: [Finding], department: Department, measure: Measure) ->
 }
 
 fn total(lines: [Finding], department: Department, measure: Measure) -> Int {
-  claim result == frames_on(lines, department, measure)
+  claim result == frames_of_measure(lines, department, measure)
 
   var count = 0
   for line in lines {
@@ -35,10 +35,10 @@ pub fn DepartmentChange.of(
   department: Department,
   measure: Measure,
 ) -> DepartmentChange {
-  claim result.before == frames_on(recut.before.lines, department, measure)
-  claim result.more == frames_on(recut.more, department, measure)
-  claim result.fewer == frames_on(recut.fewer, department, measure)
-  claim result.now == frames_on(recut.now.lines, department, measure)
+  claim result.before == frames_of_measure(recut.before.lines, department, measure)
+  claim result.more == frames_of_measure(recut.more, department, measure)
+  claim result.fewer == frames_of_measure(recut.fewer, department, measure)
+  claim result.now == frames_of_measure(recut.now.lines, department, measure)
   claim result.before + result.more - result.fewer == result.now by {
     changes_add_up(recut, department, measure)
   }
@@ -54,9 +54,10 @@ pub fn DepartmentChange.of(
 // Before and Now are these sums, so each agrees with the usual report for its edit.
 pub proof fn usual_report_agrees(report: Comparison, department: Department) {
   claim if Summary.of(report, department) returns usual {
-    frames_on(report.lines, department, :owed) == usual.listed.new_work + usual.listed.scheduled
-      and frames_on(report.lines, department, :stop) == usual.listed.stop
-      and frames_on(report.lines, department, :wasted) == usual.listed.wasted
+    frames_of_measure(report.lines, department, :owed)
+        == usual.listed.new_work + usual.listed.scheduled
+      and frames_of_measure(report.lines, department, :stop) == usual.listed.stop
+      and frames_of_measure(report.lines, department, :wasted) == usual.listed.wasted
   }
 
   kinds_add_up(report.lines, department)

@@ -33,6 +33,7 @@ spec fn names_agree(tracker: [Work]) -> Bool {
   }
 }
 
+// Whether `tracker` is `rows`, with each one's piece taken through the links.
 pub spec fn are_placed(rows: [Work], tracker: [Work], pairing: Pairing) -> Bool {
   tracker.size == rows.size and every at, row in rows {
     pairing.is_placed_elsewhere(row.piece, tracker[at].piece)
@@ -48,12 +49,9 @@ pub fn Comparison.new(
   handles: Handles,
 ) -> Comparison {
   claim result.handles == handles
-  claim result.cut.size == pieces.size and result.tracker.size == rows.size
+  claim result.cut.size == pieces.size
   claim every at, piece in pieces { pairing.is_placed_in_edit(piece, result.cut[at]) }
-  claim every at, row in rows {
-    pairing.is_placed_elsewhere(row.piece, result.tracker[at].piece)
-      and Work { ..result.tracker[at], piece: row.piece } == row
-  }
+  claim are_placed(rows, result.tracker, pairing)
 
   Comparison.of_placed(pieces.map(piece => pairing.place_in_edit(piece)), rows, pairing, handles)
 }

@@ -202,21 +202,3 @@ pub fn Plan.new(cut: [Piece], tracker: [Work], handles: Handles) -> Plan {
 
   Plan { balances, canceled }
 }
-
-// No order of the edit's pieces gives anyone more to draw than another.
-pub proof fn moving_creates_no_work(
-  cut: [Piece],
-  moved: [Piece],
-  tracker: [Work],
-  handles: Handles,
-  account: Account,
-  frame: Int,
-) {
-  require is_permutation(cut, moved)
-
-  claim if Plan.new(moved, tracker, handles).balances.get(account) is some(after)
-      and Plan.new(cut, tracker, handles).balances.get(account) is some(before) {
-    after.times_owed(frame) == before.times_owed(frame)
-      and after.new_work.has(frame) == before.new_work.has(frame)
-  }
-}

@@ -44,19 +44,19 @@ spec fn is_new(report: Comparison, department: Department, drawing: Drawing) -> 
     and not is_tracked(report.tracker, Account { shot: drawing.shot, department }, drawing.frame)
 }
 
-pub spec fn frames_on(lines: [Finding], kind: Kind) -> Int {
+pub spec fn frames_of_kind(lines: [Finding], kind: Kind) -> Int {
   lines.sum(line => if line.kind == kind { line.span.last - line.span.first + 1 } else { 0 })
 }
 
 spec fn Totals.add_up(self, lines: [Finding]) -> Bool {
-  @new_work == frames_on(lines, :new_work)
-    and @scheduled == frames_on(lines, :scheduled)
-    and @stop == frames_on(lines, :stop)
-    and @wasted == frames_on(lines, :wasted)
+  @new_work == frames_of_kind(lines, :new_work)
+    and @scheduled == frames_of_kind(lines, :scheduled)
+    and @stop == frames_of_kind(lines, :stop)
+    and @wasted == frames_of_kind(lines, :wasted)
 }
 
 fn total(lines: [Finding], kind: Kind) -> Int {
-  claim result == frames_on(lines, kind)
+  claim result == frames_of_kind(lines, kind)
 
   var count = 0
   for line in lines {

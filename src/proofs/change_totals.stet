@@ -22,7 +22,7 @@ spec fn is_in(topic: Topic, department: Department, measure: Measure) -> Bool {
 }
 
 spec fn mentions(lines: [Finding], department: Department, measure: Measure) -> [Mention] {
-  claim result.size == frames_on(lines, department, measure)
+  claim result.size == frames_of_measure(lines, department, measure)
   claim every each: Mention {
     result.count_of(each)
       == if is_in(each.topic, department, measure) {
@@ -39,9 +39,10 @@ spec fn mentions(lines: [Finding], department: Department, measure: Measure) -> 
 }
 
 proof fn changes_add_up(recut: Changes, department: Department, measure: Measure) {
-  claim frames_on(recut.before.lines, department, measure)
-      + frames_on(recut.more, department, measure)
-    == frames_on(recut.now.lines, department, measure) + frames_on(recut.fewer, department, measure)
+  claim frames_of_measure(recut.before.lines, department, measure)
+      + frames_of_measure(recut.more, department, measure)
+    == frames_of_measure(recut.now.lines, department, measure)
+      + frames_of_measure(recut.fewer, department, measure)
 
   left =
     mentions(recut.before.lines, department, measure) + mentions(recut.more, department, measure)
@@ -58,10 +59,10 @@ proof fn changes_add_up(recut: Changes, department: Department, measure: Measure
 proof fn kinds_add_up(lines: [Finding], department: Department) {
   spec own = lines.filter(line => line.account.department == department)
 
-  claim frames_on(lines, department, :owed)
-    == totals.frames_on(own, :new_work) + totals.frames_on(own, :scheduled)
-  claim frames_on(lines, department, :stop) == totals.frames_on(own, :stop)
-  claim frames_on(lines, department, :wasted) == totals.frames_on(own, :wasted)
+  claim frames_of_measure(lines, department, :owed)
+    == totals.frames_of_kind(own, :new_work) + totals.frames_of_kind(own, :scheduled)
+  claim frames_of_measure(lines, department, :stop) == totals.frames_of_kind(own, :stop)
+  claim frames_of_measure(lines, department, :wasted) == totals.frames_of_kind(own, :wasted)
 
   if lines.size > 0 { kinds_add_up(lines[..lines.size - 1], department) }
 }

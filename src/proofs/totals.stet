@@ -144,7 +144,7 @@ proof fn lines_are_counted(
     }
   }
 
-  claim frames_on(own, kind) == drawings.sum(
+  claim frames_of_kind(own, kind) == drawings.sum(
     each => times_found(lines, kind, Account { shot: each.shot, department }, each.frame)
   )
 
@@ -175,9 +175,9 @@ proof fn owed_frames_are_counted(report: Comparison, department: Department, dra
 
   require is_census(drawings, report)
 
-  claim frames_on(own, :new_work) == drawings.count(each => is_new(report, department, each))
-  claim frames_on(own, :new_work)
-      + frames_on(own, :scheduled)
+  claim frames_of_kind(own, :new_work) == drawings.count(each => is_new(report, department, each))
+  claim frames_of_kind(own, :new_work)
+      + frames_of_kind(own, :scheduled)
       + drawings.count(each => is_done(report, department, each))
     == drawings.count(each => needs(report, each))
 
