@@ -1,47 +1,30 @@
 # Notes
 
-## Open questions
-- **Should a shot be listed if it's moved next to its own flashback, and one of the two is trimmed
-  as well?** The owner's rule covers only the same pieces, and changes to unrelated shots. So it's
-  judged by the frames that have kept their place, as below, and may not be listed.
-
 ## Rules that must always hold
-1. Every frame in the edit is either finished or owed for each department, and never both.
-2. A frame is owed only once in a department, however often the edit reuses it.
-3. Moving a shot within the episode never creates drawing work.
-4. A shot is never canceled while any piece of it remains, under any name. Nothing in either report
-   says that it is.
-5. A frame that the edit shows, or a spare frame beside it, is never called wasted or cut.
-6. Nobody is left drawing frames that the edit has dropped.
-7. A row that can't be understood stops the run. It's never skipped or guessed at.
-8. Nobody is told to stop a frame that they're scheduled for under the same name.
-9. An edit compared with itself, through the same links, has no moves.
+1. In each department, every frame in the edit is either finished or owed, and never both. It's owed
+   only once, however often the edit reuses it.
+2. Moving a shot never creates drawing work. With `--changes`, a recut that only moves, renames,
+   splits or repeats the same frames has no More and no Fewer.
+3. A shot is never canceled while any piece of it remains, even if it's only reused under another
+   name. Nothing in either report says that it is.
+4. A frame that the edit shows, or a spare frame beside it, is never called wasted or cut.
+5. Nobody is left drawing frames that the edit has dropped. Everyone who has to stop a frame is told
+   once for each department and name that they have it by.
+6. Nobody is told to stop a frame that they're scheduled for under the same name.
+7. No frame that awaits a retake counts as Finished in that department, and nobody there is told
+   that it's "already finished".
+8. A row that can't be understood stops the run. No row is skipped, guessed at or lost behind a
+   ditto mark.
+9. When a recut only reorders pieces, those that aren't listed as moved are in their old order, in
+   both reports. An edit compared with itself, through the same links, has no moves.
 10. The previous edit and its links never change what's owed, stopped, wasted or canceled now.
-11. Nobody is told twice to stop a frame in one department under one name. Everyone who has to
-    stop it is told, under each name that they have it by.
-12. With `--changes`, Before plus More minus Fewer is Now, and Now agrees with the usual report.
-13. Each changed frame is listed once (to stop, once for each artist and name), and no unchanged
-    frame is.
-14. A recut that only moves, renames, splits or repeats the same frames has no More and no Fewer.
-15. No frame that awaits a retake counts as Finished in that department, and nobody there is told
-    that it's "already finished".
-16. No row disappears behind a ditto mark.
-17. When a recut only reorders pieces, those that aren't listed as moved are in their old order, in
-    both reports.
+11. With `--changes`, each changed frame is listed once (to stop, once for each artist and name),
+    and no unchanged frame is. Before plus More minus Fewer is Now, and Now agrees with the usual
+    report.
 
 ## Other rules
-- The edit and the tracker are CSV, with English or French headings. An EDL or timecodes have to be
-  converted first.
-- Spare frames are there so that a cut can grow for free. They're never wasted, or stopped as cut,
-  and a missing one is only owed with `--owe-handles`. There are 8 at each end unless `--handles`
-  says otherwise.
-- A renamed, split or reused shot is paired only by the links file, and never by a guess from its
-  name. A new shot that takes a tracked name with no link is taken for the tracked one.
-- New work goes to the artist whose frames in that shot and department are nearest, whatever the
-  row's status, and even if it's told to stop.
-- Unfinished work on finished frames is work done twice, and is listed to stop.
-- Without `--previous`, the old order is the one in which the tracker first lists its shots. Linked
-  names count as one shot there.
+
+### Reading the files
 - Names of shots and artists match whatever their case, but accents count. Invisible characters are
   dropped, and any run of spaces, no-break or not, is one space. A name is printed as it was first
   read, and the tracker is read first.
@@ -55,6 +38,8 @@
   ditto mark that no later line closes is refused too, as an unclosed quote or a row that's short.
 - An option can only be given once, so all the links go in one file.
 - An edit with no pieces is refused, as a failed export. An empty tracker is accepted.
+
+### Links
 - A shot can have only one link. Links may form a chain, but not a circle. A blank offset is 0.
 - A name in `--links` is warned of once at most, even if it's both a row's shot and its source. The
   previous edit's names count as they're written. `--previous-links` isn't checked, and its names
@@ -63,37 +48,40 @@
   links lead back to the same frames. A link from a name to itself, with no offset, doesn't count.
 - A canceled shot is listed under each name that the tracker has for it. If the latest edit has a
   piece under that name, the line reads `s030 (in the tracker; the edit's s030 is another shot)`.
-- A shot whose drawings are reused isn't canceled, even if its own name has left the edit.
-- Where unfinished rows overlap, a retake keeps the frames before an ongoing row, and that before a
+
+### Who is told what
+- A line of new work isn't split between artists. The nearest row to either of its ends decides,
+  whatever its status, and even if it's told to stop. Halfway between two, the one before it does.
+- New work is given in the source shot's name and numbers, with the edit's in a note.
+- Where unfinished rows overlap and none is a retake, an ongoing row keeps the frames before a
   planned one, and then the earlier row. The others are told to stop, unless they have its artist
   and shot name. A wasted frame is counted for the first finished row that has it.
-- Among rows with the same department, artist and shot name, a frame to stop goes to the first in
-  that same order. Unassigned rows count as one artist's. Lines of different rows aren't joined.
-  There's no list of duplicate rows.
+- Among rows with the same department, artist and shot name, a frame to stop goes to the first
+  retake, or else to the first in that same order. Unassigned rows count as one artist's. Lines of
+  different rows aren't joined. There's no list of duplicate rows.
 - Unfinished work on spare frames is left to go on, and isn't listed unless they're owed or another
-  row has them.
-- New work halfway between two artists goes to the one before it. It's unassigned if the department
-  has nobody on the shot.
-- New work is given in the source shot's name and numbers, with the edit's in a note. Scheduled,
-  stopped and wasted frames are given as their tracker row has them.
+  row has them. If they're finished, the work is listed to stop, as on any other frame.
+
+### Moves
+- In the tracker's order, linked names count as one shot.
 - The pieces listed as moved are those with the fewest frames that explain the new order. So if a
   long shot jumps over a short one, the short one is listed.
 - Pieces that overlap, directly or through others, are judged as a group. If both edits have the
-  same pieces in a group, each stays or moves whole, flashbacks included, and comes from an identical
-  old piece. That holds whatever has become of other shots, or of the shot's other groups.
+  same pieces in a group, each stays or moves whole, flashbacks included, and comes from an
+  identical old piece. That holds whatever has become of other shots, or of the shot's other groups.
 - In any other group, a piece that only repeats frames which are still in place, or which moved with
   a longer piece, is reused, and not moved. A moved piece's old place is the one that gives it the
   most frames, of those that no other has.
 - A piece that's only partly in its old place has moved if at least as many of its frames have left
   their place as have kept it. So extending it by a few frames neither hides a move nor makes one.
 - Nothing has moved if the old pieces remain in order, whole or trimmed, and each added piece is a
-  new shot or repeats frames that they still show. Pieces whose frames have all gone don't count, nor
-  do frames that the old edit lacked. This is judged for each stretch of the edit that nothing has
-  moved into, out of or across, and that shares no old piece with the rest.
+  new shot or repeats frames that they still show. Pieces whose frames have all gone don't count,
+  nor do frames that the old edit lacked. This is judged for each stretch of the edit that nothing
+  has moved into, out of or across, and that shares no old piece with the rest.
 - In the usual report, a piece has "merely moved" if none of its frames is new work in any
   department, counting its spare frames when they're owed. Some may still be scheduled.
 
-## Other rules of `--changes`
+### With `--changes`
 - The two edits are compared frame by frame in each department, by source shot and number. A frame
   that's owed in both is no change, even if its nearest artist differs. Nor is one that the same
   artist has to stop under the same name in both, whatever the reasons.
