@@ -50,8 +50,9 @@
   piece under that name, the line reads `s030 (in the tracker; the edit's s030 is another shot)`.
 
 ### Who is told what
-- A line of new work isn't split between artists. The nearest row to either of its ends decides,
-  whatever its status, and even if it's told to stop. Halfway between two, the one before it does.
+- A line of new work isn't split between artists. The nearest is judged from either of its ends,
+  whatever their row's status, and even if it's told to stop. Halfway between two artists, it goes
+  to the one before it.
 - New work is given in the source shot's name and numbers, with the edit's in a note.
 - Where unfinished rows overlap and none is a retake, an ongoing row keeps the frames before a
   planned one, and then the earlier row. The others are told to stop, unless they have its artist
